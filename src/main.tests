@@ -1,9 +1,32 @@
 // These tests run the real main on a simulated machine.
-import server/scenarios { run_command }
+import server/scenarios { becomes_true, run_command, start_command }
 
-test "a seed repeats its weather" with scenarios {
-  scenarios.run(main, autostart: false, () => {
-    expect run_command("--seed 1") == run_command("--seed 1")
-    expect run_command("--seed 1") != run_command("--seed 2")
+fn with_game(scene: fn()) { scenarios.run(main, autostart: false, scene) }
+
+test "a seed repeats its game" with scenarios {
+  with_game(() => {
+    orders = "next 5\n"
+    expect run_command("--seed 1", input: orders) == run_command("--seed 1", input: orders)
+    expect run_command("--seed 1", input: orders) != run_command("--seed 2", input: orders)
+  })
+}
+
+test "each line is answered before the next is typed" with scenarios {
+  with_game(() => {
+    game = start_command("--seed 1", has_terminal: true)
+    expect becomes_true(1s, () => game.terminal_output().contains("Forecast for week 1"))
+    game.type_text("\n")
+    expect becomes_true(1s, () => game.terminal_output().contains("Forecast for week 2"))
+    game.type_text("quit\n")
+    expect game.wait_for_exit(1s) == 0
+  })
+}
+
+test "the game ends quietly with its input, and refuses a bad option" with scenarios {
+  with_game(() => {
+    ended = run_command("", input: "hop\nhelp")
+    expect ended.exit_code == 0 and ended.stderr == ""
+    expect ended.stdout.contains("That isn't a command") and ended.stdout.contains("stop playing")
+    expect run_command("--seed frog").exit_code == 2
   })
 }

@@ -1,0 +1,59 @@
+// Answers each line that the player types. It uses no ports.
+import ./command { Command }
+import ./marsh { Marsh }
+import ./report
+import ./season { Season }
+import ./weather
+
+const help = """
+  next [WEEKS]       let a week pass, or several (so does an empty line)
+  look               show this week's report again
+  help               show this list
+  quit               stop playing
+  """
+
+pub type Session { season: Season, has_quit: Bool = false }
+
+pub fn Session.new(seed: Int) -> Session {
+  Session { season: Season(weather.for_year(seed, 1), Marsh()) }
+}
+
+pub fn Session.is_over(self) -> Bool { @has_quit or @season.is_over() }
+
+pub fn Session.opening(self) -> List<Text> { @with_prompt(report.week(@season)) }
+
+pub fn Session.answer(edit self, line: Str) -> List<Text> {
+  require not @is_over()
+
+  order = command.parse(line) catch mistake { return ["{mistake.message}"] }
+  lines = @obey(order)
+  @with_prompt(lines)
+}
+
+fn Session.with_prompt(self, take lines: List<Text>) -> List<Text> {
+  if not @is_over() { lines.append(["", report.prompt(@season)]) }
+  lines
+}
+
+fn Session.obey(edit self, order: Command) -> List<Text> {
+  match order {
+    :next(weeks) => @pass_weeks(weeks)
+    :look => report.week(@season)
+    :help => ["", help]
+    :quit => {
+      @has_quit = true
+      ["You leave the marsh to the frogs."]
+    }
+  }
+}
+
+fn Session.pass_weeks(edit self, weeks: Int) -> List<Text> {
+  var lines = List<Text>()
+  for _ in 0..weeks {
+    @season.pass_week()
+    lines.append(report.week(@season))
+    if @season.is_over() { break }
+  }
+
+  lines
+}
