@@ -1,6 +1,6 @@
 // Reads the player's orders.
 
-pub type Command = next(weeks: Count) | look | help | quit
+pub type Command = next(weeks: Count) | look | map | help | quit
 pub type Count = Int where it >= 1
 
 pub table Mistake | message: Str {
@@ -15,6 +15,7 @@ pub fn parse(line: Str) -> Command {
     [] | ["next" | "n"] => :next(1)
     ["next" | "n", weeks] => :next(parse_count(weeks))
     ["look"] => :look
+    ["map"] => :map
     ["help" | "?"] => :help
     ["quit"] => :quit
     else => fail Mistake.unknown_command

@@ -1,37 +1,97 @@
-// The pools, and the water and algae in them.
+// The pools: their water and algae, the floods that join them, and the predators that they collect.
 import ./weather { Sky }
 
-// Each pool is brim_mm deep when it's full, loses loss_mm every week, and grows algae_mg in a week.
-pub table Site | title: Str  | brim_mm: Int | loss_mm: Int | algae_mg: Int {
-  hoofprint    | "Hoofprint" | 130          | 55           | 2200
-  rut          | "Rut"       | 190          | 55           | 2600
-  claypan      | "Claypan"   | 250          | 65           | 6000
-  wallow       | "Wallow"    | 330          | 60           | 3600
-  sedge        | "Sedge"     | 460          | 60           | 4400
-  lily         | "Lily"      | 850          | 50           | 6000
-  oxbow        | "Oxbow"     | 1100         | 50           | 8000
+// A pool rises by `runoff` times the rainfall, up to its brim, and falls by loss_mm every week.
+// algae_mg is what it grows in a week when it's full, and `room` is how many fish it can hold.
+pub table Site | title: Str | brim_mm: Int | runoff: Int | loss_mm: Int | algae_mg: Int
+    | room: Int {
+  hoofprint | "Hoofprint" | 130  | 2 | 55 | 2200 | 1
+  rut       | "Rut"       | 190  | 2 | 55 | 2600 | 2
+  claypan   | "Claypan"   | 250  | 2 | 65 | 6000 | 4
+  wallow    | "Wallow"    | 330  | 2 | 55 | 3600 | 3
+  sedge     | "Sedge"     | 460  | 2 | 50 | 4400 | 4
+  lily      | "Lily"      | 850  | 3 | 50 | 6000 | 6
+  oxbow     | "Oxbow"     | 1100 | 4 | 50 | 8000 | 8
 }
 
 const pool_count = 7
 
-// Water runs in from the ground around a pool, which so rises by this many times the rainfall.
-const runoff = 2
+// The creek never dries, and always has fish.
+pub type Place = creek | pool(Site)
 
-// The rains that open the season leave about this much in every pool.
-const first_rains_mm = 220
+// A flood rises when the ground has soaked up this much rain.
+pub table Flood | soak_mm: Int {
+  no_flood      | 0
+  low           | 95
+  high          | 125
+}
+
+// A flood of this height or more joins the two places.
+pub data Channel { upper: Site, lower: Place, flood: Flood }
+
+pub const channels = [
+  Channel { upper: :oxbow, lower: :creek, flood: :low },
+  Channel { upper: :lily, lower: :pool(:oxbow), flood: :low },
+  Channel { upper: :wallow, lower: :pool(:lily), flood: :low },
+  Channel { upper: :rut, lower: :pool(:wallow), flood: :high },
+  Channel { upper: :sedge, lower: :pool(:oxbow), flood: :high },
+  Channel { upper: :claypan, lower: :pool(:sedge), flood: :low },
+]
+
+// This much rain falls before the first week of a season.
+const first_rains_mm = 110
 
 // Uneaten algae builds up to this many weeks' growth.
 const algae_weeks = 2
 
-pub data Pool { depth_mm: Size = 0, algae_mg: Size = 0 }
+// Dragonfly larvae start to hatch in a pool once it has held water for this long.
+pub const weeks_before_larvae = 4
+const larvae_per_fish_room = 3
+const fish_per_crossing = 2
+
+pub data Pool {
+  depth_mm: Size = 0,
+  wet_weeks: Size = 0,
+  algae_mg: Size = 0,
+  larvae: Size = 0,
+  fish: Size = 0,
+}
 
 pub fn Pool.is_dry(self) -> Bool { @depth_mm == 0 }
 
-pub type Marsh { pub readonly pools: [Pool; pool_count] }
+pub type Marsh { pub readonly pools: [Pool; pool_count], soak_mm: Size = 0 }
+  // Nothing lives in a dry pool.
+  claim every pool in @pools {
+    if pool.depth_mm == 0 { pool.fish == 0 and pool.larvae == 0 }
+  }
 
-// Returns the marsh as it is when the first season opens.
+  // Fish reach a new pool only through connected water.
+  claim every method {
+    every site: Site {
+      if @pools[Int(site)].fish > 0 and (old @pools)[Int(site)].fish == 0 {
+        any channel in channels { could_swim(old self, self, channel, site) }
+      }
+    }
+  }
+
+// Says whether the channel is under water now, and leads to the site from a place that had fish.
+spec fn could_swim(was: Marsh, now: Marsh, channel: Channel, site: Site) -> Bool {
+  upper = Int(channel.upper)
+  now.soak_mm >= channel.flood.soak_mm > 0
+    and now.pools[upper].depth_mm > 0
+    and match channel.lower {
+      :creek => site == channel.upper
+      :pool(lower) => now.pools[Int(lower)].depth_mm > 0
+        and ((site == channel.upper and was.pools[Int(lower)].fish > 0)
+          or (site == lower and was.pools[upper].fish > 0))
+    }
+}
+
+// Returns the marsh as it is when the first season opens. Only Oxbow has lasted from the year
+// before.
 pub fn Marsh.new() -> Marsh {
   var marsh = Marsh { pools: [Pool {}; pool_count] }
+  marsh.pools[Int(Site.oxbow)] = Pool { depth_mm: 300, wet_weeks: 52, larvae: 8, fish: 4 }
   marsh.open_season()
   marsh
 }
@@ -41,23 +101,81 @@ pub fn Marsh.pool(self, site: Site) -> Pool { @pools[Int(site)] }
 // Returns how many rainless weeks it would take to dry the pool.
 pub fn Marsh.weeks_of_water(self, site: Site) -> Int { @pool(site).depth_mm.ceil_div(site.loss_mm) }
 
+pub fn Marsh.flood(self) -> Flood {
+  if @soak_mm >= Flood.high.soak_mm { return :high }
+  if @soak_mm >= Flood.low.soak_mm { :low } else { :no_flood }
+}
+
+pub fn Marsh.is_open(self, channel: Channel) -> Bool {
+  Int(@flood()) >= Int(channel.flood)
+    and @has_water(:pool(channel.upper))
+    and @has_water(channel.lower)
+}
+
+fn Marsh.has_water(self, place: Place) -> Bool {
+  match place {
+    :creek => true
+    :pool(site) => not @pool(site).is_dry()
+  }
+}
+
+// Returns the places that this week's flood joins directly to the site.
+pub fn Marsh.joined_to(self, site: Site) -> List<Place> {
+  channels.filter_map(channel => if @is_open(channel) { channel.far_end(site) } else { none })
+}
+
+fn Channel.far_end(self, site: Site) -> Place? {
+  if @upper == site { @lower } else if @lower == :pool(site) { :pool(@upper) } else { none }
+}
+
 fn Marsh.open_season(edit self) {
   for site in Site.all {
     edit pool = @pools[Int(site)]
-    pool.depth_mm = min(pool.depth_mm + first_rains_mm, site.brim_mm)
+    pool.depth_mm = min(pool.depth_mm + first_rains_mm * site.runoff, site.brim_mm)
     pool.algae_mg = site.algae_mg
   }
 }
 
 pub fn Marsh.pass_week(edit self, sky: Sky) {
+  @soak_mm = @soak_mm / 2 + sky.rain_mm
   for site in Site.all { @pools[Int(site)] = after_week(@pool(site), site, sky) }
+
+  // Predators set out from where they were before the flood, so they cross one channel a week.
+  before = self
+  for site in Site.all { @pools[Int(site)] = before.after_flood(site) }
 }
 
 fn after_week(pool: Pool, site: Site, sky: Sky) -> Pool {
-  depth_mm = min(pool.depth_mm + sky.rain_mm * runoff - site.loss_mm, site.brim_mm)
+  depth_mm = min(pool.depth_mm + sky.rain_mm * site.runoff - site.loss_mm, site.brim_mm)
   if depth_mm <= 0 { return Pool {} }
 
   // A nearly empty pool grows half as much algae as a full one.
   growth = site.algae_mg * (site.brim_mm + depth_mm) / (2 * site.brim_mm)
-  Pool { depth_mm, algae_mg: min(pool.algae_mg + growth, site.algae_mg * algae_weeks) }
+  hatched = if pool.wet_weeks >= weeks_before_larvae { 1 } else { 0 }
+  Pool {
+    depth_mm,
+    wet_weeks: pool.wet_weeks + 1,
+    algae_mg: min(pool.algae_mg + growth, site.algae_mg * algae_weeks),
+    larvae: min(pool.larvae + hatched, site.room * larvae_per_fish_room),
+    fish: pool.fish,
+  }
+}
+
+// Each joined place that has fish sends some in, and each joined pool sends in larvae too.
+fn Marsh.after_flood(self, site: Site) -> Pool {
+  var pool = @pool(site)
+  for place in @joined_to(site) {
+    has_fish = match place {
+      :creek => true
+      :pool(other) => @pool(other).fish > 0
+    }
+
+    if has_fish { pool.fish = min(pool.fish + fish_per_crossing, site.room) }
+    if place is :pool(other) {
+      pool.larvae =
+        min(pool.larvae + @pool(other).larvae.ceil_div(4), site.room * larvae_per_fish_room)
+    }
+  }
+
+  pool
 }

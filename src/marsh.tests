@@ -25,3 +25,33 @@ test "no pool rises over its brim or hoards algae" (skies: List<Sky>, site: Site
   pool = after(skies).pool(site)
   expect pool.depth_mm <= site.brim_mm and pool.algae_mg <= 2 * site.algae_mg
 }
+
+fn with_fish(marsh: Marsh) -> List<Site> { Site.all.filter(site => marsh.pool(site).fish > 0) }
+
+test "a storm floods only ground that's already wet" {
+  expect after([:storm]).flood() == :no_flood
+  expect after([:rain, :storm]).flood() == :low
+  expect after([:rain, :storm, :storm]).flood() == :high
+  expect after([:rain, :storm, :storm, :dry]).flood() == :no_flood
+}
+
+test "fish cross one flooded channel a week, and never reach Hoofprint" {
+  expect with_fish(after([:storm])) == [:oxbow]
+  expect with_fish(after([:storm, :storm])) == [:lily, :oxbow]
+  expect with_fish(after([:storm, :storm, :storm])) == [:wallow, :sedge, :lily, :oxbow]
+  expect with_fish(after([Sky.storm; 20])) == [:rut, :claypan, :wallow, :sedge, :lily, :oxbow]
+}
+
+test "drying kills a pool's predators, and only the creek brings fish back" {
+  var marsh = after([Sky.dry; 30])
+  marsh.pass_week(:storm)
+  expect marsh.pools.all(pool => pool.fish == 0 and pool.larvae == 0)
+  marsh.pass_week(:storm)
+  expect with_fish(marsh) == [:oxbow]
+}
+
+test "larvae collect in a pool that lasts, and faster when a flood joins it to another" {
+  expect after([Sky.rain; 4]).pool(:lily).larvae == 0
+  expect after([Sky.rain; 7]).pool(:lily).larvae == 3
+  expect after([:rain, :storm]).pool(:lily).larvae == 3  // a quarter of Oxbow's 10, rounded up
+}

@@ -1,13 +1,16 @@
 // The weekly report on the pools.
-import ./marsh { Marsh, Pool, Site }
+import ./marsh { Marsh, Place, Pool, Site, channels }
+import ./prose
 import ./season { Season }
 import ./weather { season_weeks }
 
 const gauge_width = 8
 
-pub fn week(season: Season) -> List<Text> {
-  var lines: List<Text> = ["", heading(season), ""]
-  lines.push(row("Pool", "Water", "Lasts", "Algae"))
+// `before` is the season as it was a week ago, or as it opened.
+pub fn week(before: Season, season: Season) -> List<Text> {
+  var lines: List<Text> = ["", heading(season)]
+  for news in flood_news(before.marsh, season.marsh) { lines.append(prose.paragraph(news)) }
+  lines.append(["", row("Pool", "Water", "Lasts", "Algae", "Predators")])
   for site in Site.all { lines.push(pool_row(season.marsh, site)) }
   lines
 }
@@ -23,8 +26,33 @@ fn heading(season: Season) -> Text {
   "-- Week {season.weeks_done} of {season_weeks}: {sky.words} --"
 }
 
-fn row(title: Str, water: Str, lasts: Str, algae: Str) -> Text {
-  "{title.pad_end(11)}{water.pad_end(20)}{lasts.pad_start(8)}   {algae}"
+fn flood_news(before: Marsh, marsh: Marsh) -> List<Text> {
+  joins = channels
+    .filter(channel => marsh.is_open(channel))
+    .map(channel => "{channel.upper.title} to {place_name(channel.lower)}")
+  if joins.is_empty() { return [] }
+
+  flood = if marsh.flood() == :high { "A high flood" } else { "A flood" }
+  var news: List<Text> = ["{flood} joins {prose.series(joins)}."]
+  invaded = Site.all.filter(site => marsh.pool(site).fish > 0 and before.pool(site).fish == 0)
+  if not invaded.is_empty() {
+    news.push("Fish have swum into {prose.series(invaded.map(site => "{site.title}"))}!")
+  }
+
+  news
+}
+
+fn place_name(place: Place) -> Str {
+  match place {
+    :creek => "the creek"
+    :pool(site) => site.title
+  }
+}
+
+fn row(title: Str, water: Str, lasts: Str, algae: Str, predators: Str) -> Text {
+  cells =
+    "{title.pad_end(11)}{water.pad_end(17)}{lasts.pad_start(10)}{algae.pad_start(9)}   {predators}"
+  "{cells.trim_end()}"
 }
 
 fn pool_row(marsh: Marsh, site: Site) -> Text {
@@ -32,7 +60,7 @@ fn pool_row(marsh: Marsh, site: Site) -> Text {
   if pool.is_dry() { return "{site.title.pad_end(11)}{gauge(pool, site)}    dry" }
   depth = "{pool.depth_mm.ceil_div(10)} cm"
   lasts = marsh.weeks_of_water(site).with_noun("week", "weeks")
-  row(site.title, "{gauge(pool, site)} {depth.pad_start(6)}", lasts, algae(pool))
+  row(site.title, "{gauge(pool, site)} {depth.pad_start(6)}", lasts, algae(pool), predators(pool))
 }
 
 fn gauge(pool: Pool, site: Site) -> Text {
@@ -40,4 +68,11 @@ fn gauge(pool: Pool, site: Site) -> Text {
   "[{"~".repeat(filled).pad_end(gauge_width)}]"
 }
 
-fn algae(pool: Pool) -> Text { "{(F64(pool.algae_mg) / 1000.0).to_fixed(1).pad_start(4)} g" }
+fn algae(pool: Pool) -> Text { "{(F64(pool.algae_mg) / 1000.0).to_fixed(1)} g" }
+
+fn predators(pool: Pool) -> Text {
+  var kinds = List<Text>()
+  if pool.larvae > 0 { kinds.push(pool.larvae.with_noun("larva", "larvae")) }
+  if pool.fish > 0 { kinds.push("{pool.fish} fish") }
+  kinds.join(", ")
+}

@@ -1,5 +1,6 @@
 // Answers each line that the player types. It uses no ports.
 import ./command { Command }
+import ./map
 import ./marsh { Marsh }
 import ./report
 import ./season { Season }
@@ -8,19 +9,21 @@ import ./weather
 const help = """
   next [WEEKS]       let a week pass, or several (so does an empty line)
   look               show this week's report again
+  map                show which floods join which pools
   help               show this list
   quit               stop playing
   """
 
-pub type Session { season: Season, has_quit: Bool = false }
+pub type Session { season: Season, last_week: Season, has_quit: Bool = false }
 
 pub fn Session.new(seed: Int) -> Session {
-  Session { season: Season(weather.for_year(seed, 1), Marsh()) }
+  season = Season(weather.for_year(seed, 1), Marsh())
+  Session { season, last_week: season }
 }
 
 pub fn Session.is_over(self) -> Bool { @has_quit or @season.is_over() }
 
-pub fn Session.opening(self) -> List<Text> { @with_prompt(report.week(@season)) }
+pub fn Session.opening(self) -> List<Text> { @with_prompt(report.week(@last_week, @season)) }
 
 pub fn Session.answer(edit self, line: Str) -> List<Text> {
   require not @is_over()
@@ -38,7 +41,8 @@ fn Session.with_prompt(self, take lines: List<Text>) -> List<Text> {
 fn Session.obey(edit self, order: Command) -> List<Text> {
   match order {
     :next(weeks) => @pass_weeks(weeks)
-    :look => report.week(@season)
+    :look => report.week(@last_week, @season)
+    :map => ["", map.drawing]
     :help => ["", help]
     :quit => {
       @has_quit = true
@@ -50,8 +54,9 @@ fn Session.obey(edit self, order: Command) -> List<Text> {
 fn Session.pass_weeks(edit self, weeks: Int) -> List<Text> {
   var lines = List<Text>()
   for _ in 0..weeks {
+    @last_week = @season
     @season.pass_week()
-    lines.append(report.week(@season))
+    lines.append(report.week(@last_week, @season))
     if @season.is_over() { break }
   }
 

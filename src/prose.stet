@@ -1,0 +1,28 @@
+// Helps to put words into sentences and lines.
+import unicode/wrapping
+
+const line_width = 79
+
+// Joins the items as in "a, b and c".
+pub fn series(items: [Text]) -> Text {
+  if items.size <= 1 { return items.join("") }
+  "{items[..items.size - 1].join(", ")} and {items[items.size - 1]}"
+}
+
+// Wraps the text, with the label before its first line and an indent as wide before the others.
+pub fn paragraph(text: Str, label: Str = "") -> List<Text> {
+  var lines = List<Text>()
+  for at, row in wrapping.at_spaces(text, F64(line_width - label.size), word => F64(word.size)) {
+    lines.push(if at == 0 { "{label}{row}" } else { "{" ".repeat(label.size)}{row}" })
+  }
+
+  lines
+}
+
+test series {
+  []              => ""
+  ["a"]           => "a"
+  ["a", "b", "c"] => "a, b and c"
+}
+
+expect paragraph("{"a".repeat(70)} bcdefgh", "1: ") == ["1: {"a".repeat(70)}", "   bcdefgh"]
