@@ -1,11 +1,35 @@
-// One rainy season, a week at a time.
-import ./marsh { Marsh }
+// One rainy season, a week at a time: the clutches in hand, and the broods in the pools.
+import random
+import ./brood { Brood }
+import ./marsh { Marsh, Site }
+import ./tally { Tally }
 import ./weather { Outlook, Sky, Weather, season_weeks }
 
-pub type Season { weather: Weather, pub readonly marsh: Marsh, pub readonly weeks_done: Size = 0 }
-  where weeks_done <= season_weeks
+pub const clutch_size = 40
+pub const last_laying_week = 8
 
-pub fn Season.new(take weather: Weather, marsh: Marsh) -> Season { Season { weather, marsh } }
+pub type Season {
+  weather: Weather,
+  luck: random.Rng,
+  pub readonly marsh: Marsh,
+  pub readonly weeks_done: Size = 0,
+  pub readonly eggs_given: Size,
+  pub readonly eggs_in_hand: Size,
+  never_laid: Size = 0,
+  pub readonly broods: List<Brood> = [],
+} where weeks_done <= season_weeks
+  // Every egg that the season gave is in hand, in a brood, or was never laid.
+  claim @eggs_given == @eggs_in_hand + @never_laid + @broods.sum(brood => brood.laid)
+  claim every method { @eggs_given == old @eggs_given }
+
+pub fn Season.new(
+  take weather: Weather,
+  take luck: random.Rng,
+  marsh: Marsh,
+  eggs: Size,
+) -> Season {
+  Season { weather, luck, marsh, eggs_given: eggs, eggs_in_hand: eggs }
+}
 
 pub fn Season.outlook(self) -> Outlook { @weather.outlook }
 
@@ -17,9 +41,72 @@ pub fn Season.last_sky(self) -> Sky? { @weather.weeks.get(@weeks_done - 1)?.sky 
 // Returns the forecast for the coming week, or none after the last.
 pub fn Season.forecast(self) -> Sky? { @weather.weeks.get(@weeks_done)?.forecast }
 
+// The last clutch is a small one if the eggs don't divide evenly.
+pub fn clutches_of(eggs: Size) -> Size { eggs.ceil_div(clutch_size) }
+
+pub fn Season.clutches_in_hand(self) -> Size { clutches_of(@eggs_in_hand) }
+
+pub fn Season.ledger(self) -> Tally {
+  // The ledger accounts for every egg that the season gave.
+  claim result.accounted_for() == @eggs_given
+
+  var ledger = Tally { eggs: @eggs_in_hand }
+  ledger.lost.add(:never_laid, @never_laid)
+  for at, brood in @broods {
+    invariant ledger.accounted_for()
+      == @eggs_in_hand + @never_laid + @broods[..at].sum(each => each.laid)
+
+    ledger.add(brood.tally())
+  }
+
+  ledger
+}
+
+pub type TooFewClutches {}
+
+// Lays the clutches as one new brood.
+pub fn Season.lay(edit self, site: Site, clutches: Int) {
+  require clutches >= 1
+
+  // An order is refused just when it asks for more than is in hand, and then nothing changes.
+  claim fails == ((clutches - 1) * 40 >= old @eggs_in_hand)
+  claim if fails { identical(self, old self) }
+  claim if succeeds {
+    @clutches_in_hand() == (old self).clutches_in_hand() - clutches
+      and @broods.size == (old @broods).size + 1
+      and @broods[@broods.size - 1].site == site
+  }
+
+  if clutches > @clutches_in_hand() { fail TooFewClutches {} }
+  eggs = min(clutches * clutch_size, @eggs_in_hand)
+  @eggs_in_hand -= eggs
+  @broods.push(Brood(site, eggs))
+}
+
 pub fn Season.pass_week(edit self) {
   require not @is_over()
 
   @marsh.pass_week(@weather.weeks[@weeks_done].sky)
   @weeks_done += 1
+  for edit brood in @broods {
+    tend(edit brood, @marsh, edit @luck)
+    if @weeks_done == season_weeks { brood.end_season() }
+  }
+
+  if @weeks_done >= last_laying_week {
+    @never_laid += @eggs_in_hand
+    @eggs_in_hand = 0
+  }
+}
+
+fn tend(edit brood: Brood, marsh: Marsh, edit luck: random.Rng) {
+  claim brood.laid == old brood.laid
+
+  if marsh.pool(brood.site).is_dry() {
+    brood.pass_dry_week()
+    return
+  }
+
+  if not marsh.joined_to(brood.site).is_empty() { brood.flood() }
+  brood.hatch(edit luck)
 }

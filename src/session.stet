@@ -1,10 +1,13 @@
 // Answers each line that the player types. It uses no ports.
+import random
 import ./command { Command }
 import ./map
 import ./marsh { Marsh }
 import ./report
 import ./season { Season }
 import ./weather
+
+const first_eggs = 240
 
 const help = """
   next [WEEKS]       let a week pass, or several (so does an empty line)
@@ -17,7 +20,7 @@ const help = """
 pub type Session { season: Season, last_week: Season, has_quit: Bool = false }
 
 pub fn Session.new(seed: Int) -> Session {
-  season = Season(weather.for_year(seed, 1), Marsh())
+  season = Season(weather.for_year(seed, 1), random.new(seed), Marsh(), first_eggs)
   Session { season, last_week: season }
 }
 

@@ -1,0 +1,73 @@
+import ./helpers { pass_weeks, season_with }
+
+test "only the clutches in hand can be laid, and the last may be a small one" {
+  var season = season_with([:rain], eggs: 90)
+  expect season.lay(:rut, each(4, Int.max_value())) fails TooFewClutches {}
+  season.lay(:rut, 2)
+  season.lay(:lily, 1)
+  expect season.broods.map(brood => (brood.site, brood.eggs)) == [(Site.rut, 80), (Site.lily, 10)]
+  expect season.lay(:rut, 1) fails TooFewClutches {}
+}
+
+test "a clutch can be held until week 8, and then counts as never laid" {
+  var season = season_with([:rain])
+  pass_weeks(edit season, 7)
+  season.lay(:rut, 1)
+  season.pass_week()
+  expect season.ledger().lost.to(:never_laid) == 200
+  expect season.lay(:rut, 1) fails TooFewClutches {}
+}
+
+test "a nest hatches after a week, and its tadpoles are stranded if the pool dries" {
+  var season = season_with([:dry], eggs: 40)
+  season.lay(:hoofprint, 1)
+  season.pass_week()
+  expect season.ledger() == Tally { tadpoles: 40 }
+  pass_weeks(edit season, 2)
+  expect season.ledger().lost.to(:stranded) == 40
+}
+
+test "foam keeps a nest through one week without water, but not two" {
+  second_week = each(Sky.dry, Sky.rain)
+  var season = season_with([:dry, :dry, :dry, second_week], eggs: 40)
+  pass_weeks(edit season, 2)
+  season.lay(:hoofprint, 1)
+  season.pass_week()
+  expect season.ledger() == Tally { eggs: 40 }
+  season.pass_week()
+  ledger = season.ledger()
+  expect (ledger.tadpoles, ledger.lost.to(:nest_dried))
+    == if second_week == :rain { (40, 0) } else { (0, 40) }
+}
+
+test "a flood washes away half of a nest, but only in a pool that it joins" {
+  var season = season_with([:rain, :storm])
+  season.pass_week()
+  season.lay(:claypan, 1)
+  season.lay(:rut, 1)
+  season.pass_week()
+  expect season.broods.map(brood => brood.lost.to(:washed_away)) == [20, 0]
+}
+
+type Step = lay(Site, Few) | wait
+type Few = Int where 1 <= it <= 3
+
+test "every egg is accounted for each week, and none is left in the water" (
+  seed: Int,
+  year: Few,
+  eggs: u8,
+  steps: List<Step>,
+) {
+  var season = Season(weather.for_year(seed, year), random.new(seed), Marsh(), eggs)
+  for step in steps + List.filled(season_weeks, Step.wait) {
+    match step {
+      :lay(site, clutches) => season.lay(site, clutches) catch TooFewClutches {} {}
+      :wait => if not season.is_over() { season.pass_week() }
+    }
+
+    ledger = season.ledger()
+    expect ledger.eggs + ledger.tadpoles + ledger.frogs + ledger.lost.total() == eggs
+  }
+
+  expect season.ledger().eggs == 0 and season.ledger().tadpoles == 0
+}
