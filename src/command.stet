@@ -1,10 +1,20 @@
 // Reads the player's orders.
+import ./marsh { Site }
 
-pub type Command = next(weeks: Count) | look | map | help | quit
+pub type Command =
+  | lay(Site, clutches: Count)
+  | next(weeks: Count)
+  | look
+  | ledger
+  | map
+  | help
+  | quit
+
 pub type Count = Int where it >= 1
 
 pub table Mistake | message: Str {
   unknown_command | "That isn't a command. Type help for the list."
+  unknown_pool    | "Name one of the pools, or give its first letter, as in: lay sedge 2"
   bad_count       | "A count has to be a whole number, 1 or more."
 }
 
@@ -14,7 +24,11 @@ pub fn parse(line: Str) -> Command {
   match lowered.words().list() {
     [] | ["next" | "n"] => :next(1)
     ["next" | "n", weeks] => :next(parse_count(weeks))
+    ["lay" | "l"] => fail Mistake.unknown_pool
+    ["lay" | "l", pool] => :lay(parse_site(pool), 1)
+    ["lay" | "l", pool, clutches] => :lay(parse_site(pool), parse_count(clutches))
     ["look"] => :look
+    ["ledger"] => :ledger
     ["map"] => :map
     ["help" | "?"] => :help
     ["quit"] => :quit
@@ -25,4 +39,9 @@ pub fn parse(line: Str) -> Command {
 fn parse_count(word: Str) -> Count {
   number = word.to_int() else fail Mistake.bad_count
   Count.of(number) else fail Mistake.bad_count
+}
+
+// No two pools begin with the same letter, so any start of a name will do.
+fn parse_site(word: Str) -> Site {
+  Site.all.first_where(site => site.name.starts_with(word)) else fail Mistake.unknown_pool
 }

@@ -2,6 +2,9 @@ test parse {
   ""            => :next(1)
   "  NEXT \t3 " => :next(3)
   "n"           => :next(1)
+  "lay Sedge 2" => :lay(:sedge, 2)
+  "l hoof"      => :lay(:hoofprint, 1)
+  "ledger"      => :ledger
   "look"        => :look
   "?"           => :help
   "quit"        => :quit
@@ -13,3 +16,11 @@ test "a count that isn't a positive whole number is refused" {
 
 expect parse("hop") fails :unknown_command
 expect parse("next 1 2") fails :unknown_command
+expect parse("lay creek") fails :unknown_pool
+expect parse("lay") fails :unknown_pool
+expect parse("lay rut 0") fails :bad_count
+
+test "every pool answers to its title and to its first letter" (site: Site) {
+  expect parse("lay {site.title}") == :lay(site, 1)
+  expect parse("lay {site.title[..1]}") == :lay(site, 1)
+}

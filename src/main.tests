@@ -30,3 +30,11 @@ test "the game ends quietly with its input, and refuses a bad option" with scena
     expect run_command("--seed frog").exit_code == 2
   })
 }
+
+test "an order for too many clutches is refused, and costs none" with scenarios {
+  with_game(() => {
+    printed = run_command("--seed 1", input: "lay rut 7\nlay rut 6\n").stdout
+    expect printed.contains("You don't have that many clutches.")
+    expect printed.contains("Brood #1: 240 eggs in foam at Rut.")
+  })
+}

@@ -9,6 +9,14 @@ pub fn series(items: [Text]) -> Text {
   "{items[..items.size - 1].join(", ")} and {items[items.size - 1]}"
 }
 
+pub fn weight_range(weights_mg: [Size]) -> Text {
+  require not weights_mg.is_empty()
+
+  sorted = weights_mg.sorted()
+  (low, high) = (sorted[0], sorted[sorted.size - 1])
+  if low == high { "{low} mg" } else { "{low}-{high} mg" }
+}
+
 // Wraps the text, with the label before its first line and an indent as wide before the others.
 pub fn paragraph(text: Str, label: Str = "") -> List<Text> {
   var lines = List<Text>()
@@ -26,3 +34,5 @@ test series {
 }
 
 expect paragraph("{"a".repeat(70)} bcdefgh", "1: ") == ["1: {"a".repeat(70)}", "   bcdefgh"]
+expect weight_range([30, 10, 20]) == "10-30 mg"
+expect weight_range([7, 7]) == "7 mg"

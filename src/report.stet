@@ -1,7 +1,9 @@
 // The weekly report on the pools.
+import ./brood { Brood }
 import ./marsh { Marsh, Place, Pool, Site, channels }
 import ./prose
-import ./season { Season }
+import ./season { Season, last_laying_week }
+import ./tally { Cause }
 import ./weather { season_weeks }
 
 const gauge_width = 8
@@ -11,14 +13,30 @@ pub fn week(before: Season, season: Season) -> List<Text> {
   var lines: List<Text> = ["", heading(season)]
   for news in flood_news(before.marsh, season.marsh) { lines.append(prose.paragraph(news)) }
   lines.append(["", row("Pool", "Water", "Lasts", "Algae", "Predators")])
-  for site in Site.all { lines.push(pool_row(season.marsh, site)) }
+  for site in Site.all {
+    lines.push(pool_row(season.marsh, site))
+    for at, brood in season.broods {
+      if brood.site != site { continue }
+
+      // A brood that's newer than last week's report has nothing to be compared with.
+      was = before.broods.get(at) else brood
+      if was.is_in_water() {
+        lines.append(prose.paragraph(brood_news(was, brood), "  #{at + 1} "))
+      }
+    }
+  }
+
   lines
 }
 
 // Returns the line that asks for the player's next order.
 pub fn prompt(season: Season) -> Text {
   forecast = season.forecast() else return "The season is over."
-  "Forecast for week {season.weeks_done + 1}: {forecast.words}."
+  outlook = "Forecast for week {season.weeks_done + 1}: {forecast.words}."
+  if season.eggs_in_hand == 0 { return outlook }
+  clutches = season.clutches_in_hand().with_noun("clutch", "clutches")
+  is_last_chance = season.weeks_done + 1 == last_laying_week
+  "{outlook} {clutches} to lay {if is_last_chance { "now or never!" } else { "by week {last_laying_week}." }}"
 }
 
 fn heading(season: Season) -> Text {
@@ -75,4 +93,21 @@ fn predators(pool: Pool) -> Text {
   if pool.larvae > 0 { kinds.push(pool.larvae.with_noun("larva", "larvae")) }
   if pool.fish > 0 { kinds.push("{pool.fish} fish") }
   kinds.join(", ")
+}
+
+// Says what's left of the brood, and what happened to it since it was `was`.
+fn brood_news(was: Brood, brood: Brood) -> Text {
+  var sentences: List<Text> = [living(brood)]
+  losses = Cause.all
+    .filter(cause => brood.lost.to(cause) > was.lost.to(cause))
+    .map(cause => "{brood.lost.to(cause) - was.lost.to(cause)} {cause.words}")
+  if not losses.is_empty() { sentences.push("Lost: {losses.join(", ")}.") }
+  sentences.join(" ")
+}
+
+fn living(brood: Brood) -> Text {
+  if brood.eggs > 0 { return "{brood.eggs.with_noun("egg", "eggs")} in foam." }
+  if brood.tadpoles.is_empty() { return "None left in the water." }
+  weights = brood.tadpoles.map(tadpole => tadpole.weight_mg)
+  "{weights.size.with_noun("tadpole", "tadpoles")} of {prose.weight_range(weights)}."
 }

@@ -1,3 +1,5 @@
+import ./helpers { pass_weeks, season_with }
+
 test "a flood's report says what it joined, and where fish are new" {
   var marsh = Marsh()
   marsh.pass_week(:storm)
@@ -13,4 +15,33 @@ test "a flood's report says what it joined, and where fish are new" {
   before = marsh
   marsh.pass_week(:storm)
   expect flood_news(before, marsh)[1] == "Fish have swum into Wallow and Sedge!"
+}
+
+fn brood_lines(before: Season, season: Season) -> List<Text> {
+  week(before, season).filter(line => line.starts_with("  "))
+}
+
+test "the report follows a brood from its nest to its end, and then drops it" {
+  var season = season_with([:dry])
+  var before = copy season, lines = List<Text>()
+  season.lay(:hoofprint, 1)
+  expect brood_lines(before, season) == ["  #1 40 eggs in foam."]
+  for _ in 0..4 {
+    before = season
+    season.pass_week()
+    lines.append(brood_lines(before, season))
+  }
+
+  expect lines.size == 3
+  expect lines[0] == "  #1 40 tadpoles of 15-25 mg."
+  expect lines[2] == "  #1 None left in the water. Lost: 40 stranded in a dried pool."
+}
+
+test "the prompt warns of the last chance to lay" {
+  var season = season_with([:rain])
+  expect prompt(season) == "Forecast for week 1: steady rain. 6 clutches to lay by week 8."
+  pass_weeks(edit season, 7)
+  expect prompt(season) == "Forecast for week 8: steady rain. 6 clutches to lay now or never!"
+  season.pass_week()
+  expect prompt(season) == "Forecast for week 9: steady rain."
 }

@@ -1,17 +1,20 @@
 // Answers each line that the player types. It uses no ports.
 import random
 import ./command { Command }
+import ./ledger
 import ./map
-import ./marsh { Marsh }
+import ./marsh { Marsh, Site }
 import ./report
-import ./season { Season }
+import ./season { Season, TooFewClutches }
 import ./weather
 
 const first_eggs = 240
 
 const help = """
+  lay POOL [COUNT]   lay a clutch in a pool, or several
   next [WEEKS]       let a week pass, or several (so does an empty line)
   look               show this week's report again
+  ledger             show what has become of this year's eggs
   map                show which floods join which pools
   help               show this list
   quit               stop playing
@@ -43,6 +46,8 @@ fn Session.with_prompt(self, take lines: List<Text>) -> List<Text> {
 
 fn Session.obey(edit self, order: Command) -> List<Text> {
   match order {
+    :lay(site, clutches) => @lay(site, clutches)
+    :ledger => ledger.of_season(@season)
     :next(weeks) => @pass_weeks(weeks)
     :look => report.week(@last_week, @season)
     :map => ["", map.drawing]
@@ -52,6 +57,21 @@ fn Session.obey(edit self, order: Command) -> List<Text> {
       ["You leave the marsh to the frogs."]
     }
   }
+}
+
+fn Session.lay(edit self, site: Site, clutches: Int) -> List<Text> {
+  @season.lay(site, clutches) catch TooFewClutches {} {
+    return ["You don't have that many clutches."]
+  }
+
+  number = @season.broods.size
+  eggs = @season.broods[number - 1].eggs.with_noun("egg", "eggs")
+  var lines: List<Text> = ["Brood #{number}: {eggs} in foam at {site.title}."]
+  if @season.marsh.pool(site).is_dry() {
+    lines.push("That pool is dry. The foam will last only if it fills within two weeks.")
+  }
+
+  lines
 }
 
 fn Session.pass_weeks(edit self, weeks: Int) -> List<Text> {
