@@ -1,24 +1,26 @@
 // The eggs that were laid together in one pool, and what has become of each.
 import random
 import ./marsh { Site }
-import ./tally { Cause, Losses, Tally }
+import ./tadpole { Fate, Tadpole, hatchling, leaving_weight_mg, min_frog_mg }
+import ./tally { Losses, Tally }
 
 // Foam keeps a nest alive through one week without water, but not two.
 const weeks_of_foam = 2
-
-// A tadpole's vigor, in percent, scales its appetite. It's what makes one outgrow its siblings.
-pub data Tadpole { weight_mg: Size, vigor: Size }
 
 pub type Brood {
   pub readonly site: Site,
   pub readonly laid: Size,
   pub readonly eggs: Size,
   pub readonly tadpoles: List<Tadpole> = [],
+  pub readonly frogs_mg: List<Size> = [],  // each frog's weight, in the order that they left
   pub readonly lost: Losses = Losses {},
   dry_weeks: Size = 0,
 }
   // Every egg is living, or lost to a named cause.
-  claim @laid == @eggs + @tadpoles.size + @lost.counts.sum()
+  claim @laid == @eggs + @tadpoles.size + @frogs_mg.size + @lost.counts.sum()
+
+  // No tadpole becomes a frog below the minimum size.
+  claim every weight_mg in @frogs_mg { weight_mg >= min_frog_mg }
   claim every method { @laid == old @laid and @site == old @site }
 
 pub fn Brood.new(site: Site, eggs: Size) -> Brood { Brood { site, laid: eggs, eggs } }
@@ -26,18 +28,46 @@ pub fn Brood.new(site: Site, eggs: Size) -> Brood { Brood { site, laid: eggs, eg
 pub fn Brood.tally(self) -> Tally {
   claim result.accounted_for() == @laid
 
-  Tally { eggs: @eggs, tadpoles: @tadpoles.size, lost: @lost }
+  Tally { eggs: @eggs, tadpoles: @tadpoles.size, frogs: @frogs_mg.size, lost: @lost }
 }
 
 pub fn Brood.is_in_water(self) -> Bool { @eggs > 0 or not @tadpoles.is_empty() }
 
-pub fn Brood.hatch(edit self, edit rng: random.Rng) {
-  @tadpoles.append(List.filled_by(@eggs, _ => hatchling(edit rng)))
+pub fn Brood.hatch(edit self, edit luck: random.Rng) {
+  @tadpoles.append(List.filled_by(@eggs, _ => hatchling(edit luck)))
   @eggs = 0
 }
 
-fn hatchling(edit rng: random.Rng) -> Tadpole {
-  Tadpole { weight_mg: rng.between(15, 25), vigor: rng.between(80, 120) }
+// Gives each tadpole its fate, in order.
+pub fn Brood.settle(edit self, fates: [Fate]) {
+  require fates.size == @tadpoles.size
+
+  @tadpoles.clear()
+  for at, fate in fates {
+    invariant @tadpoles.size + @lost.counts.sum() == at + (old @lost).counts.sum()
+
+    match fate {
+      :lives(tadpole) => @tadpoles.push(tadpole)
+      :dies(cause) => @lost.add(cause, 1)
+    }
+  }
+}
+
+// The tadpoles that are heavy enough, for the water that's left, become frogs.
+pub fn Brood.leave_water(edit self, weeks_of_water: Int) {
+  // With one week of water left, no tadpole that could be a frog stays to be stranded.
+  claim if weeks_of_water <= 1 {
+    every tadpole in @tadpoles { tadpole.weight_mg < min_frog_mg }
+  }
+
+  // Nobody's weight is rounded up to reach the minimum.
+  claim @frogs_mg.sum() + @tadpoles.sum(tadpole => tadpole.weight_mg)
+    == (old @frogs_mg).sum() + (old @tadpoles).sum(tadpole => tadpole.weight_mg)
+
+  needed_mg = leaving_weight_mg(weeks_of_water)
+  leaving = @tadpoles.filter(tadpole => tadpole.weight_mg >= needed_mg)
+  @frogs_mg.append(leaving.map(tadpole => tadpole.weight_mg))
+  @tadpoles.retain(tadpole => tadpole.weight_mg < needed_mg)
 }
 
 // A flood carries off half of the eggs that are still in their nests.

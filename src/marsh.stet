@@ -128,6 +128,12 @@ fn Channel.far_end(self, site: Site) -> Place? {
   if @upper == site { @lower } else if @lower == :pool(site) { :pool(@upper) } else { none }
 }
 
+pub fn Marsh.remove_algae(edit self, site: Site, eaten_mg: Size) {
+  require eaten_mg <= @pool(site).algae_mg
+
+  @pools[Int(site)].algae_mg -= eaten_mg
+}
+
 fn Marsh.open_season(edit self) {
   for site in Site.all {
     edit pool = @pools[Int(site)]

@@ -98,6 +98,12 @@ fn predators(pool: Pool) -> Text {
 // Says what's left of the brood, and what happened to it since it was `was`.
 fn brood_news(was: Brood, brood: Brood) -> Text {
   var sentences: List<Text> = [living(brood)]
+  new_frogs = brood.frogs_mg[was.frogs_mg.size..]
+  if not new_frogs.is_empty() {
+    frogs = new_frogs.size.with_noun("frog", "frogs")
+    sentences.push("{frogs} of {prose.weight_range(new_frogs)} hopped out!")
+  }
+
   losses = Cause.all
     .filter(cause => brood.lost.to(cause) > was.lost.to(cause))
     .map(cause => "{brood.lost.to(cause) - was.lost.to(cause)} {cause.words}")

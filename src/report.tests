@@ -45,3 +45,20 @@ test "the prompt warns of the last chance to lay" {
   season.pass_week()
   expect prompt(season) == "Forecast for week 9: steady rain."
 }
+
+test "each frog is reported once, in the week that it leaves" {
+  var season = season_with([:rain]), reported = 0
+  season.lay(:claypan, 1)
+  while not season.is_over() {
+    before = copy season
+    season.pass_week()
+    for line in brood_lines(before, season) {
+      words = line.words().list()
+      if words.find_where(word => word.starts_with("frog")) is some(at) {
+        reported += words[at - 1].to_int() else panic("a count comes before its noun")
+      }
+    }
+  }
+
+  expect 0 < reported == season.ledger().frogs
+}

@@ -1,7 +1,9 @@
 // One rainy season, a week at a time: the clutches in hand, and the broods in the pools.
 import random
 import ./brood { Brood }
+import ./grazing
 import ./marsh { Marsh, Site }
+import ./tadpole { Tadpole }
 import ./tally { Tally }
 import ./weather { Outlook, Sky, Weather, season_weeks }
 
@@ -88,10 +90,10 @@ pub fn Season.pass_week(edit self) {
 
   @marsh.pass_week(@weather.weeks[@weeks_done].sky)
   @weeks_done += 1
-  for edit brood in @broods {
-    tend(edit brood, @marsh, edit @luck)
-    if @weeks_done == season_weeks { brood.end_season() }
-  }
+  for site in Site.all { feed_pool(site, edit @broods, edit @marsh, edit @luck) }
+
+  weeks_left = season_weeks - @weeks_done
+  for edit brood in @broods { end_week(edit brood, @marsh, weeks_left, edit @luck) }
 
   if @weeks_done >= last_laying_week {
     @never_laid += @eggs_in_hand
@@ -99,14 +101,44 @@ pub fn Season.pass_week(edit self) {
   }
 }
 
-fn tend(edit brood: Brood, marsh: Marsh, edit luck: random.Rng) {
-  claim brood.laid == old brood.laid
+// The tadpoles of a pool live together, whichever broods they came from.
+fn feed_pool(site: Site, edit broods: List<Brood>, edit marsh: Marsh, edit luck: random.Rng) {
+  claim broods.sum(brood => brood.laid) == (old broods).sum(brood => brood.laid)
 
-  if marsh.pool(brood.site).is_dry() {
-    brood.pass_dry_week()
-    return
+  pool = marsh.pool(site)
+  if pool.is_dry() { return }
+
+  var tadpoles = List<Tadpole>()
+  for brood in broods {
+    if brood.site == site { tadpoles.extend(brood.tadpoles) }
   }
 
-  if not marsh.joined_to(brood.site).is_empty() { brood.flood() }
-  brood.hatch(edit luck)
+  meal = grazing.graze(tadpoles, pool.algae_mg, edit luck)
+  marsh.remove_algae(site, meal.eaten_mg)
+
+  var first = 0
+  for edit brood in broods {
+    if brood.site != site { continue }
+    end = first + brood.tadpoles.size
+    brood.settle(meal.fates[first..end])
+    first = end
+  }
+}
+
+fn end_week(edit brood: Brood, marsh: Marsh, weeks_left: Int, edit luck: random.Rng) {
+  claim brood.laid == old brood.laid
+  claim if weeks_left == 0 { not brood.is_in_water() }
+
+  site = brood.site
+  if marsh.pool(site).is_dry() {
+    brood.pass_dry_week()
+  } else {
+    if not marsh.joined_to(site).is_empty() { brood.flood() }
+    brood.hatch(edit luck)
+
+    // The dry season hurries tadpoles as a shrinking pool does.
+    brood.leave_water(min(marsh.weeks_of_water(site), weeks_left + 1))
+  }
+
+  if weeks_left == 0 { brood.end_season() }
 }

@@ -71,3 +71,41 @@ test "every egg is accounted for each week, and none is left in the water" (
 
   expect season.ledger().eggs == 0 and season.ledger().tadpoles == 0
 }
+
+fn frogs_from(site: Site, clutches: Int, skies: [Sky]) -> List<Size> {
+  var season = season_with(skies, eggs: 400)
+  season.lay(site, clutches)
+  pass_weeks(edit season, season_weeks)
+  season.broods[0].frogs_mg
+}
+
+test "a pool that lasts makes full-sized frogs" {
+  frogs = frogs_from(:claypan, 1, [:rain])
+  expect frogs.size > 30 and frogs.all(weight => weight >= 500)
+}
+
+test "a shrinking pool hurries its tadpoles out undersized" {
+  frogs = frogs_from(:claypan, 1, [:rain, :rain, :dry])
+  expect frogs.size == 40 and frogs.all(weight => weight >= 200)
+
+  // The most vigorous reach full size anyway.
+  expect frogs.count(weight => weight < 500) > 25 and frogs.any(weight => weight < 350)
+}
+
+test "a pool that dries too fast makes no frogs at all" {
+  expect frogs_from(:hoofprint, 1, [:dry]) == []
+}
+
+test "crowding a pool leaves fewer frogs" {
+  expect frogs_from(:rut, 10, [:rain]).size < frogs_from(:rut, 1, [:rain]).size
+}
+
+test "broods compete only with those in the same pool" {
+  var season = season_with([:rain], eggs: 400)
+  season.lay(:rut, 1)
+  season.lay(:hoofprint, 1)
+  season.lay(:rut, 8)
+  pass_weeks(edit season, 3)
+  expect season.broods[0].tadpoles.all(tadpole => tadpole.weight_mg < 50)
+  expect season.broods[1].tadpoles.all(tadpole => tadpole.weight_mg > 50)
+}

@@ -1,0 +1,32 @@
+// How the tadpoles of one pool compete for its algae.
+import random
+import ./tadpole { Fate, Tadpole }
+
+pub data Grazing { fates: List<Fate>, eaten_mg: Size, is_short: Bool }
+
+// If there isn't enough, each gets the same fraction of its appetite, so the big ones take the
+// most.
+pub fn graze(tadpoles: [Tadpole], algae_mg: Size, edit luck: random.Rng) -> Grazing {
+  wanted_mg = tadpoles.sum(tadpole => tadpole.appetite_mg())
+  is_short = wanted_mg > algae_mg
+  var grazing = Grazing { fates: [], eaten_mg: 0, is_short }
+  for tadpole in tadpoles {
+    appetite_mg = tadpole.appetite_mg()
+    ration_mg = if is_short { appetite_mg * algae_mg / wanted_mg } else { appetite_mg }
+    grazing.eaten_mg += ration_mg
+    grazing.fates.push(feed(tadpole, ration_mg, edit luck))
+  }
+
+  grazing
+}
+
+// One that gets less than its upkeep doesn't grow, and the less it gets the likelier it is to
+// starve.
+fn feed(tadpole: Tadpole, ration_mg: Size, edit luck: random.Rng) -> Fate {
+  upkeep_mg = tadpole.upkeep_mg()
+  if ration_mg >= upkeep_mg {
+    return :lives(Tadpole { ..tadpole, weight_mg: tadpole.weight_mg + ration_mg - upkeep_mg })
+  }
+
+  if luck.below(upkeep_mg) >= ration_mg { :dies(:starved) } else { :lives(tadpole) }
+}
