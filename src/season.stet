@@ -2,6 +2,7 @@
 import random
 import ./brood { Brood }
 import ./grazing
+import ./hunting
 import ./marsh { Marsh, Site }
 import ./tadpole { Tadpole }
 import ./tally { Tally }
@@ -113,8 +114,9 @@ fn feed_pool(site: Site, edit broods: List<Brood>, edit marsh: Marsh, edit luck:
     if brood.site == site { tadpoles.extend(brood.tadpoles) }
   }
 
-  meal = grazing.graze(tadpoles, pool.algae_mg, edit luck)
+  var meal = grazing.graze(tadpoles, pool.algae_mg, edit luck)
   marsh.remove_algae(site, meal.eaten_mg)
+  hunting.hunt(edit meal.fates, pool, meal.is_short, edit luck)
 
   var first = 0
   for edit brood in broods {

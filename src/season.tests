@@ -109,3 +109,22 @@ test "broods compete only with those in the same pool" {
   expect season.broods[0].tadpoles.all(tadpole => tadpole.weight_mg < 50)
   expect season.broods[1].tadpoles.all(tadpole => tadpole.weight_mg > 50)
 }
+
+test "an older brood eats a younger one in its pool, and not one in another" {
+  var season = season_with([:rain])
+  season.lay(:claypan, 1)
+  pass_weeks(edit season, 3)
+  season.lay(:claypan, 1)
+  season.lay(:wallow, 1)
+  pass_weeks(edit season, 3)
+  expect season.broods.map(brood => brood.lost.to(:cannibals) > 0) == [false, true, false]
+}
+
+test "fish eat a brood only once a flood has let them in" {
+  var season = season_with([:rain, :rain, :storm])
+  season.lay(:lily, 2)
+  pass_weeks(edit season, 2)
+  expect season.ledger().lost.to(:fish) == 0
+  season.pass_week()
+  expect season.ledger().lost.to(:fish) > 0
+}
