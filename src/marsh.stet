@@ -41,6 +41,9 @@ pub const channels = [
 // This much rain falls before the first week of a season.
 const first_rains_mm = 110
 
+// Between two seasons, no rain falls for this long.
+const dry_season_weeks = 14
+
 // Uneaten algae builds up to this many weeks' growth.
 const algae_weeks = 2
 
@@ -140,6 +143,16 @@ fn Marsh.open_season(edit self) {
     pool.depth_mm = min(pool.depth_mm + first_rains_mm * site.runoff, site.brim_mm)
     pool.algae_mg = site.algae_mg
   }
+}
+
+// Runs on from the end of one season to the opening of the next.
+pub fn Marsh.pass_dry_season(edit self) {
+  @soak_mm = 0
+  for site in Site.all {
+    for _ in 0..dry_season_weeks { @pools[Int(site)] = after_week(@pool(site), site, :dry) }
+  }
+
+  @open_season()
 }
 
 pub fn Marsh.pass_week(edit self, sky: Sky) {

@@ -55,3 +55,14 @@ test "larvae collect in a pool that lasts, and faster when a flood joins it to a
   expect after([Sky.rain; 7]).pool(:lily).larvae == 3
   expect after([:rain, :storm]).pool(:lily).larvae == 3  // a quarter of Oxbow's 10, rounded up
 }
+
+test "only a deep pool carries its predators through the dry season" {
+  var marsh = after([Sky.storm; 6] + [Sky.dry; 4])
+  marsh.pass_dry_season()
+  expect with_fish(marsh) == [:oxbow] and marsh.pool(:lily).larvae == 0
+  expect marsh.pools.all(pool => not pool.is_dry()) and marsh.flood() == :no_flood
+
+  marsh = after([Sky.storm; 6])
+  marsh.pass_dry_season()
+  expect with_fish(marsh) == [:lily, :oxbow]
+}

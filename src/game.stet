@@ -1,0 +1,90 @@
+// The years of a game: each season's frogs lay the next season's eggs.
+import random
+import ./brood { Brood }
+import ./marsh { Marsh, Site }
+import ./season { Season }
+import ./tadpole { min_frog_mg }
+import ./weather { Outlook }
+
+pub const first_eggs = 240
+
+pub type Years = Int where it >= 1
+
+// Returns how many of next year's eggs a new frog of this weight will be good for.
+pub fn eggs_from_frog(weight_mg: Size) -> Size {
+  claim (result > 0) == (weight_mg >= min_frog_mg)
+
+  max(weight_mg / 50 - 3, 0)
+}
+
+pub proof fn a_bigger_frog_never_leaves_fewer_eggs(small_mg: Size, big_mg: Size) {
+  require small_mg <= big_mg
+
+  claim eggs_from_frog(small_mg) <= eggs_from_frog(big_mg)
+}
+
+pub fn eggs_from_broods(broods: [Brood]) -> Size {
+  broods.sum(brood => brood.frogs_mg.sum(weight_mg => eggs_from_frog(weight_mg)))
+}
+
+pub data YearResult { outlook: Outlook, eggs: Size, frogs: Size, next_eggs: Size }
+
+pub type Game {
+  pub readonly seed: Int,
+  pub readonly years: Years,
+  pub readonly season: Season,
+  past: List<YearResult> = [],
+}
+
+pub fn Game.new(seed: Int, years: Years) -> Game {
+  Game { seed, years, season: open_season(seed, 1, Marsh(), first_eggs) }
+}
+
+fn open_season(seed: Int, year: Int, marsh: Marsh, eggs: Size) -> Season {
+  // The tadpoles' luck has a generator apart from the weather's, whose seeds are all Ints.
+  luck = random.stream(i128(seed) + (i128(1) << 64), year)
+  Season(weather.for_year(seed, year), luck, marsh, eggs)
+}
+
+pub fn Game.year(self) -> Int { @past.size + 1 }
+
+// Returns the eggs that this year's frogs, so far, will lay next year.
+pub fn Game.next_eggs(self) -> Size { eggs_from_broods(@season.broods) }
+
+pub fn Game.is_over(self) -> Bool {
+  @season.is_over() and (@year() >= @years or @next_eggs() == 0)
+}
+
+// Returns the result of each season that has ended.
+pub fn Game.results(self) -> List<YearResult> {
+  if not @season.is_over() { return @past }
+  frogs = @season.ledger().frogs
+  @past + [
+    YearResult {
+      outlook: @season.outlook(),
+      eggs: @season.eggs_given,
+      frogs,
+      next_eggs: @next_eggs(),
+    },
+  ]
+}
+
+pub fn Game.lay(edit self, site: Site, clutches: Int) { @season.lay(site, clutches) }
+
+pub fn Game.pass_week(edit self) { @season.pass_week() }
+
+pub fn Game.start_next_year(edit self) {
+  require @season.is_over() and not @is_over()
+
+  // The new season has just the eggs of the last one's frogs, and no fish have moved in between.
+  claim @season.eggs_given == eggs_from_broods((old @season).broods)
+  claim every site: Site {
+    @season.marsh.pool(site).fish <= (old @season).marsh.pool(site).fish
+  }
+
+  var marsh = copy @season.marsh
+  marsh.pass_dry_season()
+  eggs = @next_eggs()
+  @past = @results()
+  @season = open_season(@seed, @year(), marsh, eggs)
+}

@@ -1,0 +1,52 @@
+import ./weather { Sky }
+
+test eggs_from_frog {
+  200 => 1
+  249 => 1
+  350 => 4
+  500 => 7
+}
+
+// Plays out the season, and returns each week's sky.
+fn finish_season(edit game: Game) -> List<Sky?> {
+  var skies = List<Sky?>()
+  while not game.season.is_over() {
+    game.pass_week()
+    skies.push(game.season.last_sky())
+  }
+
+  skies
+}
+
+fn spread(edit game: Game) {
+  for at in 0..game.season.clutches_in_hand() { game.lay(Site.all[at % 6], 1) }
+}
+
+test "a year without frogs ends the game" {
+  var game = Game(1, 7)
+  _ = finish_season(edit game)
+  expect game.is_over()
+  expect game.results() == [YearResult { outlook: :ordinary, eggs: 240, frogs: 0, next_eggs: 0 }]
+}
+
+test "the frogs' weights set next year's eggs, and the game ends with its last year" {
+  var game = Game(1, 2), expected = 0
+  spread(edit game)
+  _ = finish_season(edit game)
+  for brood in game.season.broods {
+    for weight_mg in brood.frogs_mg { expected += 1 + (weight_mg - 200) / 50 }
+  }
+
+  game.start_next_year()
+  expect game.year() == 2 and game.season.ledger().eggs == expected
+  spread(edit game)
+  _ = finish_season(edit game)
+  expect game.is_over() and game.next_eggs() > 0
+  expect game.results().map(year => year.eggs) == [240, expected]
+}
+
+test "what the player lays doesn't change the weather" (seed: Int) {
+  var idle = Game(seed, 1), busy = Game(seed, 1)
+  spread(edit busy)
+  expect finish_season(edit idle) == finish_season(edit busy)
+}
