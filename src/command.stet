@@ -6,6 +6,7 @@ pub type Command =
   | next(weeks: Count)
   | look
   | ledger
+  | history
   | map
   | help
   | quit
@@ -29,6 +30,7 @@ pub fn parse(line: Str) -> Command {
     ["lay" | "l", pool, clutches] => :lay(parse_site(pool), parse_count(clutches))
     ["look"] => :look
     ["ledger"] => :ledger
+    ["history"] => :history
     ["map"] => :map
     ["help" | "?"] => :help
     ["quit"] => :quit

@@ -1,17 +1,19 @@
 // Before the Puddles Dry, a game that reads and prints whole lines.
 import cli
 import io
+import ./game { Years }
 import ./session { Session }
 
 // Guide a frog population through the rainy seasons of a marsh.
 data Options {
-  seed: Int?,  // play the weather and luck of this number
+  seed: Int?,        // play the weather and luck of this number
+  years: Years = 7,  // play this many rainy seasons
 }
 
-Options is cli.Cli { seed as "--seed N" }
+Options is cli.Cli { seed as "--seed N", years as "--years N" }
 
-fn play(seed: Int) {
-  var session = Session(seed), input = io.stdin()
+fn play(seed: Int, years: Years) {
+  var session = Session(seed, years), input = io.stdin()
   print(session.opening())
   while not session.is_over() {
     line = input.read_line() else return
@@ -25,6 +27,7 @@ fn print(lines: [Text]) {
 
 fn main() -> u8 {
   options = cli.read<Options>("puddles") catch e { return cli.report(e) }
-  play(options.seed else Random.below(1_000_000)) catch e { return io.report(1, "puddles: {e}") }
+  seed = options.seed else Random.below(1_000_000)
+  play(seed, options.years) catch e { return io.report(1, "puddles: {e}") }
   0
 }

@@ -31,12 +31,27 @@ pub fn week(before: Season, season: Season) -> List<Text> {
 
 // Returns the line that asks for the player's next order.
 pub fn prompt(season: Season) -> Text {
-  forecast = season.forecast() else return "The season is over."
+  forecast = season.forecast() else return "Press Enter to wait for the next rains."
   outlook = "Forecast for week {season.weeks_done + 1}: {forecast.words}."
   if season.eggs_in_hand == 0 { return outlook }
   clutches = season.clutches_in_hand().with_noun("clutch", "clutches")
-  is_last_chance = season.weeks_done + 1 == last_laying_week
-  "{outlook} {clutches} to lay {if is_last_chance { "now or never!" } else { "by week {last_laying_week}." }}"
+  deadline = if season.is_last_chance_to_lay() {
+    "now or never!"
+  } else {
+    "by week {last_laying_week}."
+  }
+
+  "{outlook} {clutches} to lay {deadline}"
+}
+
+// Returns just the news of a flood, if there was one, for a week that gets no report.
+pub fn flood_in_passing(before: Season, season: Season) -> List<Text> {
+  news = flood_news(before.marsh, season.marsh)
+  if news.is_empty() {
+    []
+  } else {
+    prose.paragraph(news.join(" "), "Week {season.weeks_done}: ")
+  }
 }
 
 fn heading(season: Season) -> Text {

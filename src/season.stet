@@ -49,6 +49,15 @@ pub fn clutches_of(eggs: Size) -> Size { eggs.ceil_div(clutch_size) }
 
 pub fn Season.clutches_in_hand(self) -> Size { clutches_of(@eggs_in_hand) }
 
+pub fn Season.is_last_chance_to_lay(self) -> Bool {
+  @eggs_in_hand > 0 and @weeks_done + 1 == last_laying_week
+}
+
+// Says whether every egg has become a frog or been lost.
+pub fn Season.is_settled(self) -> Bool {
+  @eggs_in_hand == 0 and not @broods.any(brood => brood.is_in_water())
+}
+
 pub fn Season.ledger(self) -> Tally {
   // The ledger accounts for every egg that the season gave.
   claim result.accounted_for() == @eggs_given

@@ -1,35 +1,34 @@
 // Answers each line that the player types. It uses no ports.
-import random
 import ./command { Command }
+import ./game { Game, Years }
 import ./ledger
 import ./map
-import ./marsh { Marsh, Site }
+import ./marsh { Site }
 import ./report
 import ./season { Season, TooFewClutches }
-import ./weather
-
-const first_eggs = 240
+import ./yearbook
 
 const help = """
   lay POOL [COUNT]   lay a clutch in a pool, or several
   next [WEEKS]       let a week pass, or several (so does an empty line)
   look               show this week's report again
   ledger             show what has become of this year's eggs
+  history            show how each year went
   map                show which floods join which pools
   help               show this list
   quit               stop playing
   """
 
-pub type Session { season: Season, last_week: Season, has_quit: Bool = false }
+pub type Session { game: Game, last_week: Season, has_quit: Bool = false }
 
-pub fn Session.new(seed: Int) -> Session {
-  season = Season(weather.for_year(seed, 1), random.new(seed), Marsh(), first_eggs)
-  Session { season, last_week: season }
+pub fn Session.new(seed: Int, years: Years) -> Session {
+  game = Game(seed, years)
+  Session { last_week: game.season, game }
 }
 
-pub fn Session.is_over(self) -> Bool { @has_quit or @season.is_over() }
+pub fn Session.is_over(self) -> Bool { @has_quit or @game.is_over() }
 
-pub fn Session.opening(self) -> List<Text> { @with_prompt(report.week(@last_week, @season)) }
+pub fn Session.opening(self) -> List<Text> { @with_prompt(@year_opening()) }
 
 pub fn Session.answer(edit self, line: Str) -> List<Text> {
   require not @is_over()
@@ -40,16 +39,17 @@ pub fn Session.answer(edit self, line: Str) -> List<Text> {
 }
 
 fn Session.with_prompt(self, take lines: List<Text>) -> List<Text> {
-  if not @is_over() { lines.append(["", report.prompt(@season)]) }
+  if not @is_over() { lines.append(["", report.prompt(@game.season)]) }
   lines
 }
 
 fn Session.obey(edit self, order: Command) -> List<Text> {
   match order {
     :lay(site, clutches) => @lay(site, clutches)
-    :ledger => ledger.of_season(@season)
-    :next(weeks) => @pass_weeks(weeks)
-    :look => report.week(@last_week, @season)
+    :next(weeks) => if @game.season.is_over() { @start_next_year() } else { @pass_weeks(weeks) }
+    :look => @week_report()
+    :ledger => ledger.of_season(@game.season)
+    :history => yearbook.history(@game.results())
     :map => ["", map.drawing]
     :help => ["", help]
     :quit => {
@@ -59,29 +59,58 @@ fn Session.obey(edit self, order: Command) -> List<Text> {
   }
 }
 
+fn Session.week_report(self) -> List<Text> { report.week(@last_week, @game.season) }
+
+fn Session.year_opening(self) -> List<Text> { yearbook.year_opening(@game) + @week_report() }
+
 fn Session.lay(edit self, site: Site, clutches: Int) -> List<Text> {
-  @season.lay(site, clutches) catch TooFewClutches {} {
+  @game.lay(site, clutches) catch TooFewClutches {} {
     return ["You don't have that many clutches."]
   }
 
-  number = @season.broods.size
-  eggs = @season.broods[number - 1].eggs.with_noun("egg", "eggs")
+  season = @game.season
+  number = season.broods.size
+  eggs = season.broods[number - 1].eggs.with_noun("egg", "eggs")
   var lines: List<Text> = ["Brood #{number}: {eggs} in foam at {site.title}."]
-  if @season.marsh.pool(site).is_dry() {
+  if season.marsh.pool(site).is_dry() {
     lines.push("That pool is dry. The foam will last only if it fills within two weeks.")
   }
 
   lines
 }
 
+// Stops early at the last chance to lay, and runs to the season's end once there's nothing to
+// watch.
 fn Session.pass_weeks(edit self, weeks: Int) -> List<Text> {
   var lines = List<Text>()
   for _ in 0..weeks {
-    @last_week = @season
-    @season.pass_week()
-    lines.append(report.week(@last_week, @season))
-    if @season.is_over() { break }
+    @pass_week()
+    lines.append(@week_report())
+    if @game.season.is_settled() or @game.season.is_last_chance_to_lay() { break }
   }
 
+  if not @game.season.is_settled() { return lines }
+  if not @game.season.is_over() {
+    lines.append(["", "No eggs or tadpoles are left, and the rest of the season slips by."])
+  }
+
+  while not @game.season.is_over() {
+    @pass_week()
+    lines.append(report.flood_in_passing(@last_week, @game.season))
+  }
+
+  lines.append(yearbook.year_closing(@game))
+  if @game.is_over() { lines.append(yearbook.ending(@game)) }
   lines
+}
+
+fn Session.pass_week(edit self) {
+  @last_week = @game.season
+  @game.pass_week()
+}
+
+fn Session.start_next_year(edit self) -> List<Text> {
+  @game.start_next_year()
+  @last_week = @game.season
+  @year_opening()
 }

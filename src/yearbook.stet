@@ -1,0 +1,88 @@
+// What's said as a year opens and closes, and at the end of the game.
+import unicode
+import ./game { Game, YearResult, eggs_from_broods }
+import ./ledger
+import ./marsh { Site }
+import ./prose
+import ./season { Season, clutches_of }
+
+// The number of clutches that the player is asked to leave at the end.
+pub const goal_clutches = 40
+
+pub fn year_opening(game: Game) -> List<Text> {
+  season = game.season
+  var news = "The frogs have {in_clutches(season.eggs_given)} to lay. "
+  news.add("The signs point to {season.outlook().words}.")
+  with_fish = Site.all.filter(site => season.marsh.pool(site).fish > 0).map(site => "{site.title}")
+  news.add(
+    if with_fish.is_empty() {
+      " Every pool dried out, so the only fish are in the creek."
+    } else {
+      " Fish lasted the dry season in {prose.series(with_fish)}."
+    }
+  )
+
+  var lines: List<Text> = ["", "======== Year {game.year()} of {game.years} ========"]
+  lines.append(prose.paragraph(news))
+  lines
+}
+
+pub fn year_closing(game: Game) -> List<Text> {
+  var lines: List<Text> = ["", "======== The dry season ends year {game.year()} ========"]
+  lines.append(ledger.of_season(game.season))
+  if not game.season.broods.is_empty() { lines.append(["", pool_results(game.season)]) }
+  if game.next_eggs() > 0 {
+    lines.append(["", "The new frogs will lay {in_clutches(game.next_eggs())}."])
+  }
+
+  lines
+}
+
+fn in_clutches(eggs: Size) -> Text {
+  "{eggs.with_noun("egg", "eggs")} in {clutches_of(eggs).with_noun("clutch", "clutches")}"
+}
+
+fn pool_results(season: Season) -> Text {
+  var rows: List<List<Text>> = [["Pool", "Eggs", "Frogs", "Mean size", "Next year's eggs"]]
+  for site in Site.all {
+    broods = season.broods.filter(brood => brood.site == site)
+    if broods.is_empty() { continue }
+    frogs_mg = broods.flat_map(brood => copy brood.frogs_mg)
+    mean = if frogs_mg.is_empty() { "-" } else { "{frogs_mg.sum() / frogs_mg.size} mg" }
+    laid = broods.sum(brood => brood.laid)
+    rows.push([site.title, "{laid}", "{frogs_mg.size}", mean, "{eggs_from_broods(broods)}"])
+  }
+
+  figures(rows)
+}
+
+pub fn history(results: [YearResult]) -> List<Text> {
+  if results.is_empty() { return ["No year has ended yet."] }
+  var rows: List<List<Text>> = [["Year", "Eggs", "Frogs", "Clutches left"]]
+  for at, year in results {
+    title = "{at + 1}, {year.outlook.words}"
+    rows.push([title, "{year.eggs}", "{year.frogs}", "{clutches_of(year.next_eggs)}"])
+  }
+
+  ["", figures(rows)]
+}
+
+// Lines up a table whose first column has words, and whose others have numbers.
+fn figures(rows: [List<Text>]) -> Text {
+  "{unicode.format_table(rows, [:left, :right, :right, :right, :right]).trim_end()}"
+}
+
+pub fn ending(game: Game) -> List<Text> {
+  var lines = history(game.results())
+  lines.push("")
+  lines.append(prose.paragraph(verdict(clutches_of(game.next_eggs()))))
+  lines.push("To play the same weather again, use --seed {game.seed}.")
+  lines
+}
+
+table verdict(clutches: Int) -> Str {
+  0      => "The rains will come again, but no frog will answer them. The marsh is silent."
+  1..=6  => "A few voices still call from the reeds. One more bad year could be the last."
+  7..=39 => "The frogs have taken hold, though the marsh has room for a louder chorus."
+  else   => "Every pool is white with foam, and the chorus carries for miles. You win!"
+}
