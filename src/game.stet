@@ -2,11 +2,14 @@
 import random
 import ./brood { Brood }
 import ./marsh { Marsh, Site }
-import ./season { Season }
+import ./season { Season, clutches_of }
 import ./tadpole { min_frog_mg }
 import ./weather { Outlook }
 
 pub const first_eggs = 240
+
+// The player wins as soon as a year's frogs will lay this many clutches.
+pub const goal_clutches = 40
 
 pub type Years = Int where it >= 1
 
@@ -14,7 +17,7 @@ pub type Years = Int where it >= 1
 pub fn eggs_from_frog(weight_mg: Size) -> Size {
   claim (result > 0) == (weight_mg >= min_frog_mg)
 
-  max(weight_mg / 50 - 3, 0)
+  max(weight_mg - 50, 0) / 150
 }
 
 pub proof fn a_bigger_frog_never_leaves_fewer_eggs(small_mg: Size, big_mg: Size) {
@@ -28,6 +31,8 @@ pub fn eggs_from_broods(broods: [Brood]) -> Size {
 }
 
 pub data YearResult { outlook: Outlook, eggs: Size, frogs: Size, next_eggs: Size }
+
+pub type Ending = won | out_of_years | died_out
 
 pub type Game {
   pub readonly seed: Int,
@@ -51,9 +56,15 @@ pub fn Game.year(self) -> Int { @past.size + 1 }
 // Returns the eggs that this year's frogs, so far, will lay next year.
 pub fn Game.next_eggs(self) -> Size { eggs_from_broods(@season.broods) }
 
-pub fn Game.is_over(self) -> Bool {
-  @season.is_over() and (@year() >= @years or @next_eggs() == 0)
+// Returns how the game ended, or none if it goes on.
+pub fn Game.ending(self) -> Ending? {
+  if not @season.is_over() { return none }
+  if @next_eggs() == 0 { return :died_out }
+  if clutches_of(@next_eggs()) >= goal_clutches { return :won }
+  if @year() >= @years { :out_of_years } else { none }
 }
+
+pub fn Game.is_over(self) -> Bool { @ending() is not none }
 
 // Returns the result of each season that has ended.
 pub fn Game.results(self) -> List<YearResult> {

@@ -2,9 +2,9 @@ import ./weather { Sky }
 
 test eggs_from_frog {
   200 => 1
-  249 => 1
-  350 => 4
-  500 => 7
+  349 => 1
+  350 => 2
+  500 => 3
 }
 
 // Plays out the season, and returns each week's sky.
@@ -25,7 +25,7 @@ fn spread(edit game: Game) {
 test "a year without frogs ends the game" {
   var game = Game(1, 7)
   _ = finish_season(edit game)
-  expect game.is_over()
+  expect game.ending() == :died_out
   expect game.results() == [YearResult { outlook: :ordinary, eggs: 240, frogs: 0, next_eggs: 0 }]
 }
 
@@ -34,14 +34,14 @@ test "the frogs' weights set next year's eggs, and the game ends with its last y
   spread(edit game)
   _ = finish_season(edit game)
   for brood in game.season.broods {
-    for weight_mg in brood.frogs_mg { expected += 1 + (weight_mg - 200) / 50 }
+    for weight_mg in brood.frogs_mg { expected += 1 + (weight_mg - 200) / 150 }
   }
 
   game.start_next_year()
   expect game.year() == 2 and game.season.ledger().eggs == expected
   spread(edit game)
   _ = finish_season(edit game)
-  expect game.is_over() and game.next_eggs() > 0
+  expect game.ending() == :out_of_years
   expect game.results().map(year => year.eggs) == [240, expected]
 }
 

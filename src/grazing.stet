@@ -6,12 +6,12 @@ pub data Grazing { fates: List<Fate>, eaten_mg: Size, is_short: Bool }
 
 // If there isn't enough, each gets the same fraction of its appetite, so the big ones take the
 // most.
-pub fn graze(tadpoles: [Tadpole], algae_mg: Size, edit luck: random.Rng) -> Grazing {
-  wanted_mg = tadpoles.sum(tadpole => tadpole.appetite_mg())
+pub fn graze(tadpoles: [Tadpole], algae_mg: Size, warmth: Size, edit luck: random.Rng) -> Grazing {
+  wanted_mg = tadpoles.sum(tadpole => tadpole.appetite_mg(warmth))
   is_short = wanted_mg > algae_mg
   var grazing = Grazing { fates: [], eaten_mg: 0, is_short }
   for tadpole in tadpoles {
-    appetite_mg = tadpole.appetite_mg()
+    appetite_mg = tadpole.appetite_mg(warmth)
     ration_mg = if is_short { appetite_mg * algae_mg / wanted_mg } else { appetite_mg }
     grazing.eaten_mg += ration_mg
     grazing.fates.push(feed(tadpole, ration_mg, edit luck))

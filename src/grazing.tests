@@ -4,7 +4,7 @@ fn of_weight(weight_mg: Size) -> Tadpole { Tadpole { weight_mg, vigor: 100 } }
 
 fn fates_with(tadpoles: [Tadpole], algae_mg: Size) -> List<Fate> {
   var luck = random.new(1)
-  graze(tadpoles, algae_mg, edit luck).fates
+  graze(tadpoles, algae_mg, 100, edit luck).fates
 }
 
 test "a tadpole grows by what it eats beyond its upkeep, and less in a crowd" {
@@ -27,11 +27,16 @@ test "tadpoles never eat more than there is, or gain more than they eat" (
   seed: Int,
 ) {
   var luck = random.new(seed), gained_mg = 0
-  grazing = graze(weights.map(weight => of_weight(weight)), algae_mg, edit luck)
+  grazing = graze(weights.map(weight => of_weight(weight)), algae_mg, 100, edit luck)
   expect grazing.fates.size == weights.size
   for at, fate in grazing.fates {
     if fate is :lives(tadpole) { gained_mg += tadpole.weight_mg - weights[at] }
   }
 
   expect 0 <= gained_mg <= grazing.eaten_mg <= algae_mg
+}
+
+test "warm water makes a tadpole grow faster" {
+  var luck = random.new(1)
+  expect graze([of_weight(120)], 9000, 140, edit luck).fates == [:lives(of_weight(265))]
 }

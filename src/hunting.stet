@@ -15,7 +15,7 @@ pub const too_big_for_larvae_mg = 300
 const hiding_places = 50
 
 const strikes_per_larva = 2
-const strikes_per_fish = 8
+const strikes_per_fish = 10
 const strikes_per_fed_tadpole = 1
 const strikes_per_hungry_tadpole = 3
 

@@ -47,7 +47,7 @@ test "a tadpole is eaten only by something that's in its pool" (
 ) {
   fates = hunted(weights.map(weight => Size(weight)), Pool { larvae, fish }, is_algae_short, seed)
   expect fates.size == weights.size
-  expect dead(fates, :larvae) <= 2 * larvae and dead(fates, :fish) <= 8 * fish
+  expect dead(fates, :larvae) <= 2 * larvae and dead(fates, :fish) <= 10 * fish
   if weights.all(big => weights.all(small => big < 3 * small)) {
     expect dead(fates, :cannibals) == 0
   }

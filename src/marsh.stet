@@ -3,15 +3,16 @@ import ./weather { Sky }
 
 // A pool rises by `runoff` times the rainfall, up to its brim, and falls by loss_mm every week.
 // algae_mg is what it grows in a week when it's full, and `room` is how many fish it can hold.
+// Tadpoles feed and grow faster in shallow water, by `warmth` in percent.
 pub table Site | title: Str | brim_mm: Int | runoff: Int | loss_mm: Int | algae_mg: Int
-    | room: Int {
-  hoofprint | "Hoofprint" | 130  | 2 | 55 | 2200 | 1
-  rut       | "Rut"       | 190  | 2 | 55 | 2600 | 2
-  claypan   | "Claypan"   | 250  | 2 | 65 | 6000 | 4
-  wallow    | "Wallow"    | 330  | 2 | 55 | 3600 | 3
-  sedge     | "Sedge"     | 460  | 2 | 50 | 4400 | 4
-  lily      | "Lily"      | 850  | 3 | 50 | 6000 | 6
-  oxbow     | "Oxbow"     | 1100 | 4 | 50 | 8000 | 8
+    | warmth: Int | room: Int {
+  hoofprint | "Hoofprint" | 140  | 3 | 55 | 6000  | 140 | 1
+  rut       | "Rut"       | 190  | 2 | 50 | 6500  | 125 | 2
+  claypan   | "Claypan"   | 250  | 2 | 60 | 13000 | 115 | 4
+  wallow    | "Wallow"    | 330  | 2 | 50 | 7000  | 100 | 3
+  sedge     | "Sedge"     | 460  | 2 | 45 | 7500  | 95  | 4
+  lily      | "Lily"      | 850  | 3 | 50 | 10000 | 85  | 6
+  oxbow     | "Oxbow"     | 1100 | 4 | 50 | 14000 | 80  | 10
 }
 
 const pool_count = 7

@@ -5,10 +5,10 @@ fn after(skies: [Sky]) -> Marsh {
 }
 
 test "a puddle dries in three rainless weeks, and steady rain brings it back" {
-  expect after([:dry, :dry]).pool(:hoofprint).depth_mm == 20
+  expect after([:dry, :dry]).pool(:hoofprint).depth_mm == 30
   expect after([:dry, :dry, :dry]).pool(:hoofprint) == Pool {}
   expect after([:dry, :dry, :dry, :showers]).pool(:hoofprint).is_dry()
-  expect after([:dry, :dry, :dry, :rain]).pool(:hoofprint).depth_mm == 25
+  expect after([:dry, :dry, :dry, :rain]).pool(:hoofprint).depth_mm == 65
 }
 
 test "a pool lasts exactly as many rainless weeks as it says" (skies: List<Sky>, site: Site) {

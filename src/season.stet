@@ -123,7 +123,7 @@ fn feed_pool(site: Site, edit broods: List<Brood>, edit marsh: Marsh, edit luck:
     if brood.site == site { tadpoles.extend(brood.tadpoles) }
   }
 
-  var meal = grazing.graze(tadpoles, pool.algae_mg, edit luck)
+  var meal = grazing.graze(tadpoles, pool.algae_mg, site.warmth, edit luck)
   marsh.remove_algae(site, meal.eaten_mg)
   hunting.hunt(edit meal.fates, pool, meal.is_short, edit luck)
 

@@ -73,7 +73,7 @@ test "every egg is accounted for each week, and none is left in the water" (
 }
 
 fn frogs_from(site: Site, clutches: Int, skies: [Sky]) -> List<Size> {
-  var season = season_with(skies, eggs: 400)
+  var season = season_with(skies, eggs: 1000)
   season.lay(site, clutches)
   pass_weeks(edit season, season_weeks)
   season.broods[0].frogs_mg
@@ -85,11 +85,9 @@ test "a pool that lasts makes full-sized frogs" {
 }
 
 test "a shrinking pool hurries its tadpoles out undersized" {
-  frogs = frogs_from(:claypan, 1, [:rain, :rain, :dry])
-  expect frogs.size == 40 and frogs.all(weight => weight >= 200)
-
-  // The most vigorous reach full size anyway.
-  expect frogs.count(weight => weight < 500) > 25 and frogs.any(weight => weight < 350)
+  frogs = frogs_from(:claypan, 1, [:rain, :dry])
+  expect frogs.size > 30 and frogs.all(weight => 200 <= weight < 500)
+  expect frogs.any(weight => weight < 350)
 }
 
 test "a pool that dries too fast makes no frogs at all" {
@@ -97,14 +95,14 @@ test "a pool that dries too fast makes no frogs at all" {
 }
 
 test "crowding a pool leaves fewer frogs" {
-  expect frogs_from(:rut, 10, [:rain]).size < frogs_from(:rut, 1, [:rain]).size
+  expect frogs_from(:rut, 25, [:rain]).size < frogs_from(:rut, 1, [:rain]).size
 }
 
 test "broods compete only with those in the same pool" {
-  var season = season_with([:rain], eggs: 400)
+  var season = season_with([:rain], eggs: 1000)
   season.lay(:rut, 1)
   season.lay(:hoofprint, 1)
-  season.lay(:rut, 8)
+  season.lay(:rut, 23)
   pass_weeks(edit season, 3)
   expect season.broods[0].tadpoles.all(tadpole => tadpole.weight_mg < 50)
   expect season.broods[1].tadpoles.all(tadpole => tadpole.weight_mg > 50)

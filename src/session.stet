@@ -100,7 +100,7 @@ fn Session.pass_weeks(edit self, weeks: Int) -> List<Text> {
   }
 
   lines.append(yearbook.year_closing(@game))
-  if @game.is_over() { lines.append(yearbook.ending(@game)) }
+  lines.append(yearbook.ending(@game))
   lines
 }
 

@@ -13,11 +13,13 @@ pub data Tadpole { weight_mg: Size, vigor: Size }
 pub type Fate = lives(Tadpole) | dies(Cause)
 
 pub fn hatchling(edit luck: random.Rng) -> Tadpole {
-  Tadpole { weight_mg: luck.between(15, 25), vigor: luck.between(80, 120) }
+  Tadpole { weight_mg: luck.between(15, 25), vigor: luck.between(70, 130) }
 }
 
-// Returns the most algae that it can eat in a week.
-pub fn Tadpole.appetite_mg(self) -> Size { (40 + @weight_mg * 2 / 3) * @vigor / 100 }
+// Returns the most algae that it can eat in a week, in water of this warmth in percent.
+pub fn Tadpole.appetite_mg(self, warmth: Size) -> Size {
+  (40 + @weight_mg * 2 / 3) * @vigor * warmth / 10_000
+}
 
 // Returns what it has to eat in a week just to keep its weight.
 pub fn Tadpole.upkeep_mg(self) -> Size { 8 + @weight_mg / 8 }

@@ -1,13 +1,10 @@
 // What's said as a year opens and closes, and at the end of the game.
 import unicode
-import ./game { Game, YearResult, eggs_from_broods }
+import ./game { Ending, Game, YearResult, eggs_from_broods, goal_clutches }
 import ./ledger
 import ./marsh { Site }
 import ./prose
 import ./season { Season, clutches_of }
-
-// The number of clutches that the player is asked to leave at the end.
-pub const goal_clutches = 40
 
 pub fn year_opening(game: Game) -> List<Text> {
   season = game.season
@@ -72,17 +69,20 @@ fn figures(rows: [List<Text>]) -> Text {
   "{unicode.format_table(rows, [:left, :right, :right, :right, :right]).trim_end()}"
 }
 
+// Returns the last words of the game, or nothing if it goes on.
 pub fn ending(game: Game) -> List<Text> {
+  how = game.ending() else return []
   var lines = history(game.results())
   lines.push("")
-  lines.append(prose.paragraph(verdict(clutches_of(game.next_eggs()))))
+  lines.append(prose.paragraph(verdict(how, game.year())))
   lines.push("To play the same weather again, use --seed {game.seed}.")
   lines
 }
 
-table verdict(clutches: Int) -> Str {
-  0      => "The rains will come again, but no frog will answer them. The marsh is silent."
-  1..=6  => "A few voices still call from the reeds. One more bad year could be the last."
-  7..=39 => "The frogs have taken hold, though the marsh has room for a louder chorus."
-  else   => "Every pool is white with foam, and the chorus carries for miles. You win!"
+fn verdict(ending: Ending, year: Int) -> Text {
+  match ending {
+    :won => "Every pool will be white with foam, and the chorus carries for miles. You win, in year {year}!"
+    :out_of_years => "Your time is up. The frogs live on, but short of the {goal_clutches} clutches that would fill the marsh."
+    :died_out => "The rains will come again, but no frog will answer them. The marsh is silent."
+  }
 }
