@@ -8,6 +8,7 @@ pub type Command =
   | ledger
   | history
   | map
+  | rules
   | help
   | quit
 
@@ -32,6 +33,7 @@ pub fn parse(line: Str) -> Command {
     ["ledger"] => :ledger
     ["history"] => :history
     ["map"] => :map
+    ["rules"] => :rules
     ["help" | "?"] => :help
     ["quit"] => :quit
     else => fail Mistake.unknown_command

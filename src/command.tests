@@ -7,6 +7,9 @@ test parse {
   "ledger"      => :ledger
   "look"        => :look
   "?"           => :help
+  "history"     => :history
+  "map"         => :map
+  "rules"       => :rules
   "quit"        => :quit
 }
 

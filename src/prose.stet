@@ -9,6 +9,8 @@ pub fn series(items: [Text]) -> Text {
   "{items[..items.size - 1].join(", ")} and {items[items.size - 1]}"
 }
 
+pub fn grams(weight_mg: Int) -> Text { "{(F64(weight_mg) / 1000.0).to_fixed(1)} g" }
+
 pub fn weight_range(weights_mg: [Size]) -> Text {
   require not weights_mg.is_empty()
 

@@ -93,15 +93,19 @@ fn pool_row(marsh: Marsh, site: Site) -> Text {
   if pool.is_dry() { return "{site.title.pad_end(11)}{gauge(pool, site)}    dry" }
   depth = "{pool.depth_mm.ceil_div(10)} cm"
   lasts = marsh.weeks_of_water(site).with_noun("week", "weeks")
-  row(site.title, "{gauge(pool, site)} {depth.pad_start(6)}", lasts, algae(pool), predators(pool))
+  row(
+    site.title,
+    "{gauge(pool, site)} {depth.pad_start(6)}",
+    lasts,
+    prose.grams(pool.algae_mg),
+    predators(pool),
+  )
 }
 
 fn gauge(pool: Pool, site: Site) -> Text {
   filled = (pool.depth_mm * gauge_width).ceil_div(site.brim_mm)
   "[{"~".repeat(filled).pad_end(gauge_width)}]"
 }
-
-fn algae(pool: Pool) -> Text { "{(F64(pool.algae_mg) / 1000.0).to_fixed(1)} g" }
 
 fn predators(pool: Pool) -> Text {
   var kinds = List<Text>()

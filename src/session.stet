@@ -1,23 +1,12 @@
 // Answers each line that the player types. It uses no ports.
 import ./command { Command }
 import ./game { Game, Years }
+import ./guide
 import ./ledger
-import ./map
 import ./marsh { Site }
 import ./report
 import ./season { Season, TooFewClutches }
 import ./yearbook
-
-const help = """
-  lay POOL [COUNT]   lay a clutch in a pool, or several
-  next [WEEKS]       let a week pass, or several (so does an empty line)
-  look               show this week's report again
-  ledger             show what has become of this year's eggs
-  history            show how each year went
-  map                show which floods join which pools
-  help               show this list
-  quit               stop playing
-  """
 
 pub type Session { game: Game, last_week: Season, has_quit: Bool = false }
 
@@ -28,7 +17,11 @@ pub fn Session.new(seed: Int, years: Years) -> Session {
 
 pub fn Session.is_over(self) -> Bool { @has_quit or @game.is_over() }
 
-pub fn Session.opening(self) -> List<Text> { @with_prompt(@year_opening()) }
+pub fn Session.opening(self) -> List<Text> {
+  var lines: List<Text> = [guide.introduction(@game.seed, @game.years)]
+  lines.append(@year_opening())
+  @with_prompt(lines)
+}
 
 pub fn Session.answer(edit self, line: Str) -> List<Text> {
   require not @is_over()
@@ -50,8 +43,9 @@ fn Session.obey(edit self, order: Command) -> List<Text> {
     :look => @week_report()
     :ledger => ledger.of_season(@game.season)
     :history => yearbook.history(@game.results())
-    :map => ["", map.drawing]
-    :help => ["", help]
+    :map => guide.map()
+    :rules => ["", guide.rules()]
+    :help => ["", guide.help]
     :quit => {
       @has_quit = true
       ["You leave the marsh to the frogs."]
