@@ -14,9 +14,9 @@ test "a seed repeats its game" with scenarios {
 test "each line is answered before the next is typed" with scenarios {
   with_game(() => {
     game = start_command("--seed 1", has_terminal: true)
-    expect becomes_true(1s, () => game.terminal_output().contains("Forecast for week 1"))
+    expect becomes_true(1s, () => game.terminal_output().contains("Week 1 forecast"))
     game.type_text("\n")
-    expect becomes_true(1s, () => game.terminal_output().contains("Forecast for week 2"))
+    expect becomes_true(1s, () => game.terminal_output().contains("Week 2 forecast"))
     game.type_text("quit\n")
     expect game.wait_for_exit(1s) == 0
   })

@@ -110,6 +110,13 @@ pub fn Marsh.flood(self) -> Flood {
   if @soak_mm >= Flood.low.soak_mm { :low } else { :no_flood }
 }
 
+// Returns the flood that a week of this sky would bring.
+pub fn Marsh.flood_after(self, sky: Sky) -> Flood {
+  var later = copy self
+  later.pass_week(sky)
+  later.flood()
+}
+
 pub fn Marsh.is_open(self, channel: Channel) -> Bool {
   Int(@flood()) >= Int(channel.flood)
     and @has_water(:pool(channel.upper))

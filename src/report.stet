@@ -3,6 +3,7 @@ import ./brood { Brood }
 import ./marsh { Marsh, Place, Pool, Site, channels }
 import ./prose
 import ./season { Season, last_laying_week }
+import ./tadpole { full_frog_mg }
 import ./tally { Cause }
 import ./weather { season_weeks }
 
@@ -12,6 +13,11 @@ const gauge_width = 8
 pub fn week(before: Season, season: Season) -> List<Text> {
   var lines: List<Text> = ["", heading(season)]
   for news in flood_news(before.marsh, season.marsh) { lines.append(prose.paragraph(news)) }
+  expired = season.ledger().lost.to(:never_laid) - before.ledger().lost.to(:never_laid)
+  if expired > 0 {
+    lines.push("It's too late to lay your last {expired.with_noun("egg", "eggs")}.")
+  }
+
   lines.append(["", row("Pool", "Water", "Lasts", "Algae", "Predators")])
   for site in Site.all {
     lines.push(pool_row(season.marsh, site))
@@ -20,9 +26,7 @@ pub fn week(before: Season, season: Season) -> List<Text> {
 
       // A brood that's newer than last week's report has nothing to be compared with.
       was = before.broods.get(at) else brood
-      if was.is_in_water() {
-        lines.append(prose.paragraph(brood_news(was, brood), "  #{at + 1} "))
-      }
+      if was.is_in_water() { lines.append(brood_news(at + 1, was, brood)) }
     }
   }
 
@@ -32,7 +36,13 @@ pub fn week(before: Season, season: Season) -> List<Text> {
 // Returns the line that asks for the player's next order.
 pub fn prompt(season: Season) -> Text {
   forecast = season.forecast() else return "Press Enter to wait for the next rains."
-  outlook = "Forecast for week {season.weeks_done + 1}: {forecast.words}."
+  warning = match season.marsh.flood_after(forecast) {
+    :no_flood => ""
+    :low => " (flood)"
+    :high => " (high flood)"
+  }
+
+  outlook = "Week {season.weeks_done + 1} forecast: {forecast.words}{warning}."
   if season.eggs_in_hand == 0 { return outlook }
   clutches = season.clutches_in_hand().with_noun("clutch", "clutches")
   deadline = if season.is_last_chance_to_lay() {
@@ -115,19 +125,25 @@ fn predators(pool: Pool) -> Text {
 }
 
 // Says what's left of the brood, and what happened to it since it was `was`.
-fn brood_news(was: Brood, brood: Brood) -> Text {
-  var sentences: List<Text> = [living(brood)]
+fn brood_news(number: Int, was: Brood, brood: Brood) -> List<Text> {
+  label = "  #{number}: "
+  var news = living(brood)
   new_frogs = brood.frogs_mg[was.frogs_mg.size..]
   if not new_frogs.is_empty() {
     frogs = new_frogs.size.with_noun("frog", "frogs")
-    sentences.push("{frogs} of {prose.weight_range(new_frogs)} hopped out!")
+    verb = if new_frogs.any(weight_mg => weight_mg < full_frog_mg) { "hurried" } else { "hopped" }
+    news.add(" {frogs} of {prose.weight_range(new_frogs)} {verb} out!")
   }
 
   losses = Cause.all
     .filter(cause => brood.lost.to(cause) > was.lost.to(cause))
     .map(cause => "{brood.lost.to(cause) - was.lost.to(cause)} {cause.words}")
-  if not losses.is_empty() { sentences.push("Lost: {losses.join(", ")}.") }
-  sentences.join(" ")
+  if losses.is_empty() { return prose.paragraph(news, label) }
+
+  // The losses get lines of their own, unless everything fits on one.
+  lost = "Lost: {losses.join(", ")}."
+  together = prose.paragraph("{news} {lost}", label)
+  if together.size == 1 { together } else { prose.paragraph("{news}\n{lost}", label) }
 }
 
 fn living(brood: Brood) -> Text {

@@ -29,7 +29,10 @@ pub fn year_closing(game: Game) -> List<Text> {
   lines.append(ledger.of_season(game.season))
   if not game.season.broods.is_empty() { lines.append(["", pool_results(game.season)]) }
   if game.next_eggs() > 0 {
-    lines.append(["", "The new frogs will lay {in_clutches(game.next_eggs())}."])
+    lines.append([
+      "",
+      "The new frogs will lay {in_clutches(game.next_eggs())}. The goal is {goal_clutches} clutches.",
+    ])
   }
 
   lines
