@@ -23,6 +23,12 @@ pub type Season {
 } where weeks_done <= season_weeks
   // Every egg that the season gave is in hand, in a brood, or was never laid.
   claim @eggs_given == @eggs_in_hand + @never_laid + @broods.sum(brood => brood.laid)
+
+  // When the season is over, every egg has become a frog or been lost.
+  claim if @weeks_done >= last_laying_week { @eggs_in_hand == 0 }
+  claim if @weeks_done == season_weeks {
+    every brood in @broods { not brood.is_in_water() }
+  }
   claim every method { @eggs_given == old @eggs_given }
 
 pub fn Season.new(
