@@ -64,7 +64,7 @@ pub data Pool {
 pub fn Pool.is_dry(self) -> Bool { @depth_mm == 0 }
 
 pub type Marsh { pub readonly pools: [Pool; pool_count], soak_mm: Size = 0 }
-  // Nothing lives in a dry pool.
+  // No predator lives in a dry pool.
   claim every pool in @pools {
     if pool.depth_mm == 0 { pool.fish == 0 and pool.larvae == 0 }
   }

@@ -13,7 +13,7 @@ pub fn year_opening(game: Game) -> List<Text> {
   with_fish = Site.all.filter(site => season.marsh.pool(site).fish > 0).map(site => "{site.title}")
   news.add(
     if with_fish.is_empty() {
-      " Every pool dried out, so the only fish are in the creek."
+      " The only fish are in the creek."
     } else {
       " Fish lasted the dry season in {prose.series(with_fish)}."
     }
@@ -58,7 +58,7 @@ fn pool_results(season: Season) -> Text {
 
 pub fn history(results: [YearResult]) -> List<Text> {
   if results.is_empty() { return ["No year has ended yet."] }
-  var rows: List<List<Text>> = [["Year", "Eggs", "Frogs", "Clutches left"]]
+  var rows: List<List<Text>> = [["Year", "Eggs", "Frogs", "Next year's clutches"]]
   for at, year in results {
     title = "{at + 1}, {year.outlook.words}"
     rows.push([title, "{year.eggs}", "{year.frogs}", "{clutches_of(year.next_eggs)}"])
