@@ -1,6 +1,43 @@
 #!/bin/sh
-# Plays the built program, $PROGRAM, in an empty folder.
+# Plays whole games through the built program, $PROGRAM, and audits what it prints.
 set -eu
 
 "$PROGRAM" --help | grep -q usage
-"$PROGRAM" --seed 1 < /dev/null | grep -q rain
+
+# Each year deals its clutches around the pools. Orders for more than there are get refused.
+for year in $(seq 20); do
+  for round in $(seq 7); do printf 'lay %s\n' hoofprint rut claypan wallow sedge lily; done
+  printf 'next 16\n\n'
+done > orders
+
+for seed in $(seq 30); do
+  "$PROGRAM" --seed "$seed" --years 20 < orders > game
+  tail -n 1 game | grep -q "use --seed $seed"
+  tr -d , < game | awk -v seed="$seed" '
+    function fail(why) { print "seed " seed ", line " NR ": " why; exit 1 }
+
+    # The ledger adds up to the eggs that the year began with, which last year promised.
+    /^The frogs have/ { given = $4; if (promised && given != promised) fail("wrong egg count") }
+    /^The new frogs will lay/ { promised = $6 }
+    /^Of this year/ { in_ledger = 1; total = 0; next }
+    in_ledger && NF { total += $1; if (/as frogs/) frogs -= $1; next }
+    in_ledger {
+      in_ledger = 0
+      if (total != given) fail("the ledger has " total " of " given " eggs")
+      if (frogs != 0) fail("the weekly reports and the ledger disagree on the frogs")
+    }
+
+    / out!/ {
+      for (at = 1; at <= NF; at++) if ($at ~ /^frogs?$/) {
+        frogs += $(at - 1)
+        if ($(at + 2) + 0 < 200) fail("a frog is under 200 mg")
+      }
+    }
+    length > 79 { fail("the line is too wide") }
+  '
+done
+
+# Bytes that aren't text, and a very long line, are only mistakes.
+{ printf '\377\000\n'; head -c 20000000 /dev/zero | tr '\0' x; printf '\nquit\n'; } \
+  | "$PROGRAM" --seed 1 > game
+test "$(grep -c "isn't a command" game)" = 2
