@@ -1,8 +1,8 @@
 # Notes
 
 ## Open questions about the spec
-- The spec gives no goal. A game lasts seven rainy seasons, or until no eggs are left, and is judged
-  by how many clutches the last frogs leave.
+- The spec gives no goal. A game is won as soon as a year's frogs will lay 40 clutches. Otherwise it
+  ends after seven rainy seasons, or when a season leaves no frogs.
 - It doesn't say whether adults live on. They breed once, so next year's eggs come only from this
   year's new frogs.
 - It doesn't say when clutches are placed. They can be held back until week 8 of 16. The eggs of a
@@ -19,3 +19,20 @@
 6. A tadpole is eaten only by something that's in its pool, and by another tadpole only if that one
    is much bigger.
 7. The same seed and the same orders give the same game, and my orders never change the weather.
+
+## Other rules
+The game's `rules` and `map` pages, in src/guide.stet, give the rules of the marsh and their figures.
+Beyond those:
+- The first year has ordinary rains. Each three after it have one poor, one ordinary and one very
+  heavy season, in some order. The rains tail off after week 10.
+- A forecast is right seven times in ten, and otherwise one step too wet or too dry.
+- Floods come from rain on ground that's already wet. They move fish and larvae, never tadpoles.
+- A week goes in this order: rain and floods, grazing, cannibals, larvae, fish, hatching, and leaving
+  the water. So a hatchling is safe in the week that it hatches.
+- The dry season is 14 rainless weeks. A pool that outlasts it keeps its predators.
+- The first year starts with fish and larvae in Oxbow.
+- Eggs that don't fill a clutch make a small last one, which counts toward the goal.
+- Each `lay` order makes one brood. A nest may be laid in a dry pool, with a warning.
+- `next WEEKS` stops early at the last chance to lay, and at the end of a season.
+- Once no eggs or tadpoles are left, the rest of the season passes with only its floods reported.
+- Orders ignore case, and any start of a pool's name will do. A mistaken order takes no time.

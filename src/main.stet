@@ -7,7 +7,7 @@ import ./session { Session }
 // Guide a frog population through the rainy seasons of a marsh.
 data Options {
   seed: Int?,        // play the weather and luck of this number
-  years: Years = 7,  // play this many rainy seasons
+  years: Years = 7,  // allow this many years to reach the goal
 }
 
 Options is cli.Cli { seed as "--seed N", years as "--years N" }
