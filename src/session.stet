@@ -104,6 +104,7 @@ fn Session.pass_week(edit self) {
 }
 
 fn Session.start_next_year(edit self) -> List<Text> {
+  // allow(slow-guard): The check adds up the frogs, and runs only once a year.
   @game.start_next_year()
   @last_week = @game.season
   @year_opening()
