@@ -33,11 +33,11 @@ ends with this report:
     Hoofprint  [        ]    dry
     Rut        [        ]    dry
     Claypan    [        ]    dry
-      #2: None left in the water. Lost: 21 stranded in a dried pool.
+      #2: None left in the water. Lost: 14 stranded in a dried pool.
     Wallow     [        ]    dry
     Sedge      [~       ]   3 cm    1 week   15.0 g   1 larva
-    Lily       [~~      ]  13 cm   3 weeks    7.5 g   1 larva
-      #3: 77 tadpoles of 142-449 mg. 1 frog of 505 mg hopped out!
+    Lily       [~~      ]  13 cm   3 weeks    7.0 g   1 larva
+      #3: 77 tadpoles of 138-489 mg. 1 frog of 556 mg hopped out!
           Lost: 1 eaten by bigger tadpoles, 1 eaten by dragonfly larvae.
     Oxbow      [~~~~    ]  55 cm  11 weeks   28.0 g   13 larvae, 4 fish
 

@@ -1,8 +1,8 @@
 // The years of a game: each season's frogs lay the next season's eggs.
-import random
 import ./brood { Brood }
 import ./marsh { Marsh, Site }
 import ./season { Season, clutches_of }
+import ./streams
 import ./tadpole { min_frog_mg }
 import ./weather { Outlook }
 
@@ -46,9 +46,7 @@ pub fn Game.new(seed: Int, years: Years) -> Game {
 }
 
 fn open_season(seed: Int, year: Int, marsh: Marsh, eggs: Size) -> Season {
-  // The tadpoles' luck has a generator apart from the weather's, whose seeds are all Ints.
-  luck = random.stream(i128(seed) + (i128(1) << 64), year)
-  Season(weather.for_year(seed, year), luck, marsh, eggs)
+  Season(weather.for_year(seed, year), streams.open(seed, :luck(year)), marsh, eggs)
 }
 
 pub fn Game.year(self) -> Int { @past.size + 1 }

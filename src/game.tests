@@ -1,3 +1,5 @@
+import random
+import ./tadpole { Tadpole }
 import ./weather { Sky }
 
 test eggs_from_frog {
@@ -49,4 +51,19 @@ test "what the player lays doesn't change the weather" (seed: Int) {
   var idle = Game(seed, 1), busy = Game(seed, 1)
   spread(edit busy)
   expect finish_season(edit idle) == finish_season(edit busy)
+}
+
+// Lays a clutch as the season opens, and returns its tadpoles a week later.
+fn first_hatchlings(take season: Season) -> List<Tadpole> {
+  season.lay(:sedge, 1)
+  season.pass_week()
+  season.broods[0].tadpoles
+}
+
+test "each year's tadpoles draw on that year's luck, and not on the weather's numbers" {
+  (seed, year) = (each(5, -1), each(1, 2, 7))
+  rains = weather.for_year(seed, year)
+  tadpoles = first_hatchlings(open_season(seed, year, Marsh(), 40))
+  expect tadpoles != first_hatchlings(Season(rains, random.stream(seed, year), Marsh(), 40))
+  expect tadpoles == first_hatchlings(Season(rains, streams.open(seed, :luck(year)), Marsh(), 40))
 }

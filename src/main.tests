@@ -39,3 +39,17 @@ test "an order for too many clutches is refused, and costs none" with scenarios 
     expect printed.contains("Brood #1: 240 eggs in foam at Rut.")
   })
 }
+
+const readme: Str = embed "../README.md"
+
+test "the example in README.md is what the game prints" with scenarios {
+  with_game(() => {
+    orders = "lay hoofprint\nlay claypan 3\nlay lily 2\nnext 5\n"
+    expect readme.contains("printf '{orders.replace("\n", `\n`)}' | tmp/main --seed 11\n")
+
+    printed = run_command("--seed 11", input: orders).stdout
+    report = printed[(printed.find_bytes("-- Week 5") else panic("five weeks passed"))..]
+    indented = report.lines().map(line => if line.is_empty() { "" } else { "    {line}" })
+    expect readme.contains(indented.join("\n"))
+  })
+}

@@ -1,5 +1,6 @@
 // The rain of each season. It depends only on the seed and the year, and never on the player.
 import random
+import ./streams
 
 pub const season_weeks = 16
 
@@ -31,7 +32,7 @@ pub fn for_year(seed: Int, year: Int) -> Weather {
   require year >= 1
 
   outlook = outlook_for(seed, year)
-  var rng = random.stream(seed, year), weeks = List<Week>()
+  var rng = streams.open(seed, :weather(year)), weeks = List<Week>()
   for week in 1..=season_weeks {
     odds = if week <= last_rainy_week { outlook.odds } else { late_odds }
     var sky = Sky.all[rng.weighted(odds) else panic("the odds add up to 100")]
@@ -48,7 +49,7 @@ pub fn for_year(seed: Int, year: Int) -> Weather {
 // all droughts.
 fn outlook_for(seed: Int, year: Int) -> Outlook {
   if year == 1 { return :ordinary }
-  var rng = random.stream(seed, -1 - (year - 2) / 3)
+  var rng = streams.open(seed, :outlooks(1 + (year - 2) / 3))
   var deck = [Outlook.drought, :ordinary, :monsoon]
   rng.shuffle(edit deck)
   deck[(year - 2) % 3]
