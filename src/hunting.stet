@@ -20,21 +20,102 @@ const strikes_per_fed_tadpole = 1
 const strikes_per_hungry_tadpole = 3
 
 pub fn hunt(edit fates: List<Fate>, pool: Pool, is_algae_short: Bool, edit luck: random.Rng) {
-  // No tadpole is newly lost to fish in a pool without fish, and the same goes for larvae.
   claim fates.size == (old fates).size
+  claim every at in 0..fates.size { could_become((old fates)[at], fates[at]) }
+
+  // A tadpole dies only by being eaten, and only by something that's in the pool.
   claim every at in 0..fates.size {
-    if fates[at] != (old fates)[at] and fates[at] is :dies(cause) {
-      cause == :cannibals
-        or (cause == :fish and pool.fish > 0)
-        or (cause == :larvae and pool.larvae > 0)
+    if (old fates)[at] is :lives(_) and fates[at] is :dies(cause) {
+      cause == :cannibals or hunts_in(cause, pool)
     }
   }
 
+  // One that's swallowed leaves another of three times its weight, unless a predator has caught
+  // that one since.
+  claim every prey in 0..fates.size {
+    if (old fates)[prey] is :lives(small) and fates[prey] == :dies(:cannibals) {
+      any eater in 0..fates.size {
+        weighs_at_least(fates[eater], 3 * small.weight_mg)
+          or ((old fates)[eater] is :lives(_) and fates[eater] is :dies(:fish | :larvae))
+      }
+    }
+  }
+
+  // An eater can fatten as it hunts. Even so, nobody is swallowed unless another was twice its
+  // weight before the hunt.
+  claim every prey in 0..fates.size {
+    if (old fates)[prey] is :lives(small) and fates[prey] == :dies(:cannibals) {
+      any eater in old fates { weighs_at_least(eater, 2 * small.weight_mg) }
+    }
+  }
+
+  eat_each_other(edit fates, is_algae_short, edit luck)
+  feed_predators(edit fates, pool, edit luck)
+}
+
+pub spec fn weighs_at_least(fate: Fate, weight_mg: Int) -> Bool {
+  fate is :lives(tadpole) and tadpole.weight_mg >= weight_mg
+}
+
+// The dead stay dead, of the same cause, and the living lose no weight.
+pub spec fn could_become(before: Fate, after: Fate) -> Bool {
+  match before {
+    :lives(tadpole) => after is :dies(_) or weighs_at_least(after, tadpole.weight_mg)
+    :dies(_) => after == before
+  }
+}
+
+// Says whether the cause is a predator that the pool has.
+pub spec fn hunts_in(cause: Cause, pool: Pool) -> Bool {
+  (cause == :fish and pool.fish > 0) or (cause == :larvae and pool.larvae > 0)
+}
+
+fn eat_each_other(edit fates: List<Fate>, is_algae_short: Bool, edit luck: random.Rng) {
+  claim is_fairly_eaten(old fates, fates)
+
   strikes = if is_algae_short { strikes_per_hungry_tadpole } else { strikes_per_fed_tadpole }
   for hunter in 0..fates.size {
-    for _ in 0..strikes {
+    invariant is_fairly_eaten(old fates, fates)
+    invariant every at in hunter..fates.size {
+      fates[at] is :dies(_) or fates[at] == (old fates)[at]
+    }
+
+    for strike in 0..strikes {
+      invariant is_fairly_eaten(old fates, fates)
+      invariant every at in hunter + 1..fates.size {
+        fates[at] is :dies(_) or fates[at] == (old fates)[at]
+      }
+
+      // A meal adds at most a sixth to its weight, and it gets at most three strikes.
+      invariant if strike < 3 and fates[hunter] is :lives(big) {
+        (old fates)[hunter] is :lives(was) and 4 * big.weight_mg <= (4 + strike) * was.weight_mg
+      }
+
       if aim(fates, edit luck) is some(prey) { try_to_swallow(edit fates, hunter, prey) }
     }
+  }
+}
+
+// Says whether each that died was swallowed, in a pool that began with a tadpole of twice its
+// weight and now has one of three times.
+spec fn is_fairly_eaten(before: [Fate], after: [Fate]) -> Bool {
+  before.size == after.size
+    and (every at in 0..after.size { could_become(before[at], after[at]) })
+    and every prey in 0..after.size {
+      if before[prey] is :lives(small) and after[prey] is :dies(cause) {
+        cause == :cannibals
+          and (any eater in before { weighs_at_least(eater, 2 * small.weight_mg) })
+          and (any eater in after { weighs_at_least(eater, 3 * small.weight_mg) })
+      }
+    }
+}
+
+fn feed_predators(edit fates: List<Fate>, pool: Pool, edit luck: random.Rng) {
+  // All that changes is that living tadpoles are caught, by predators that the pool has.
+  claim fates.size == (old fates).size
+  claim every at in 0..fates.size {
+    fates[at] == (old fates)[at]
+      or ((old fates)[at] is :lives(_) and fates[at] is :dies(cause) and hunts_in(cause, pool))
   }
 
   for _ in 0..pool.larvae * strikes_per_larva {

@@ -52,3 +52,10 @@ test "a tadpole is eaten only by something that's in its pool" (
     expect dead(fates, :cannibals) == 0
   }
 }
+
+test "an eater that has fattened can swallow one that it couldn't have at first" {
+  var fates: List<Fate> = [alive(120), alive(40), alive(46)]
+  try_to_swallow(edit fates, 0, 1)
+  try_to_swallow(edit fates, 0, 2)
+  expect fates == [alive(163), :dies(:cannibals), :dies(:cannibals)]
+}
