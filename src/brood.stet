@@ -2,7 +2,7 @@
 import random
 import ./marsh { Site }
 import ./tadpole { Fate, Tadpole, hatchling, leaving_weight_mg, min_frog_mg }
-import ./tally { Losses, Tally }
+import ./tally { Cause, Losses, Tally }
 
 // Foam keeps a nest alive through one week without water, but not two.
 const weeks_of_foam = 2
@@ -42,15 +42,35 @@ pub fn Brood.hatch(edit self, edit luck: random.Rng) {
 pub fn Brood.settle(edit self, fates: [Fate]) {
   require fates.size == @tadpoles.size
 
+  claim @has_met(old self, fates)
+
   @tadpoles.clear()
   for at, fate in fates {
     invariant @tadpoles.size + @lost.counts.sum() == at + (old @lost).counts.sum()
+    invariant @tadpoles == fates[..at].filter_map(each => survivor(each))
+    invariant every cause: Cause {
+      @lost.to(cause) == (old @lost).to(cause) + fates[..at].count(each => each == :dies(cause))
+    }
 
     match fate {
       :lives(tadpole) => @tadpoles.push(tadpole)
       :dies(cause) => @lost.add(cause, 1)
     }
   }
+}
+
+// Says whether this is the brood that `was` becomes when its tadpoles meet these fates.
+pub spec fn Brood.has_met(self, was: Brood, fates: [Fate]) -> Bool {
+  @site == was.site
+    and @frogs_mg == was.frogs_mg
+    and @tadpoles == fates.filter_map(each => survivor(each))
+    and every cause: Cause {
+      @lost.to(cause) == was.lost.to(cause) + fates.count(each => each == :dies(cause))
+    }
+}
+
+spec fn survivor(fate: Fate) -> Tadpole? {
+  if fate is :lives(tadpole) { tadpole } else { none }
 }
 
 // The tadpoles that are heavy enough, for the water that's left, become frogs.

@@ -7,6 +7,13 @@ pub data Grazing { fates: List<Fate>, eaten_mg: Size, is_short: Bool }
 // If there isn't enough, each gets the same fraction of its appetite, so the big ones take the
 // most.
 pub fn graze(tadpoles: [Tadpole], algae_mg: Size, warmth: Size, edit luck: random.Rng) -> Grazing {
+  // Each tadpole gets one fate, in order. It starves, or lives and loses no weight.
+  claim result.fates.size == tadpoles.size
+  claim every at in 0..tadpoles.size {
+    result.fates[at] == :dies(:starved)
+      or (result.fates[at] is :lives(fed) and fed.weight_mg >= tadpoles[at].weight_mg)
+  }
+
   wanted_mg = tadpoles.sum(tadpole => tadpole.appetite_mg(warmth))
   is_short = wanted_mg > algae_mg
   var grazing = Grazing { fates: [], eaten_mg: 0, is_short }

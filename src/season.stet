@@ -1,10 +1,8 @@
 // One rainy season, a week at a time: the clutches in hand, and the broods in the pools.
 import random
 import ./brood { Brood }
-import ./grazing
-import ./hunting
+import ./feeding { feed_pool }
 import ./marsh { Marsh, Site }
-import ./tadpole { Tadpole }
 import ./tally { Tally }
 import ./weather { Outlook, Sky, Weather, season_weeks }
 
@@ -114,31 +112,6 @@ pub fn Season.pass_week(edit self) {
   if @weeks_done >= last_laying_week {
     @never_laid += @eggs_in_hand
     @eggs_in_hand = 0
-  }
-}
-
-// The tadpoles of a pool live together, whichever broods they came from.
-fn feed_pool(site: Site, edit broods: List<Brood>, edit marsh: Marsh, edit luck: random.Rng) {
-  claim broods.sum(brood => brood.laid) == (old broods).sum(brood => brood.laid)
-
-  pool = marsh.pool(site)
-  if pool.is_dry() { return }
-
-  var tadpoles = List<Tadpole>()
-  for brood in broods {
-    if brood.site == site { tadpoles.extend(brood.tadpoles) }
-  }
-
-  var meal = grazing.graze(tadpoles, pool.algae_mg, site.warmth, edit luck)
-  marsh.remove_algae(site, meal.eaten_mg)
-  hunting.hunt(edit meal.fates, pool, meal.is_short, edit luck)
-
-  var first = 0
-  for edit brood in broods {
-    if brood.site != site { continue }
-    end = first + brood.tadpoles.size
-    brood.settle(meal.fates[first..end])
-    first = end
   }
 }
 
