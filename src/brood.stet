@@ -84,6 +84,12 @@ pub fn Brood.leave_water(edit self, weeks_of_water: Int) {
   claim @frogs_mg.sum() + @tadpoles.sum(tadpole => tadpole.weight_mg)
     == (old @frogs_mg).sum() + (old @tadpoles).sum(tadpole => tadpole.weight_mg)
 
+  // Each tadpole stays, or is one of the new frogs.
+  claim (old @frogs_mg).is_prefix_of(@frogs_mg)
+  claim every tadpole in old @tadpoles {
+    @tadpoles.has(tadpole) or @frogs_mg[(old @frogs_mg).size..].has(tadpole.weight_mg)
+  }
+
   needed_mg = leaving_weight_mg(weeks_of_water)
   leaving = @tadpoles.filter(tadpole => tadpole.weight_mg >= needed_mg)
   @frogs_mg.append(leaving.map(tadpole => tadpole.weight_mg))

@@ -1,4 +1,4 @@
-// A week's eating in one pool. Its tadpoles live together, whichever broods they came from.
+// A week's eating. The tadpoles of a pool live together, whichever broods they came from.
 import random
 import ./brood { Brood }
 import ./grazing
@@ -9,34 +9,52 @@ import ./tally { Cause }
 
 part proofs/feeding
 
-pub fn feed_pool(site: Site, edit broods: List<Brood>, edit marsh: Marsh, edit luck: random.Rng) {
+pub fn feed_pools(edit broods: List<Brood>, edit marsh: Marsh, edit luck: random.Rng) {
+  claim marsh.differs_only_in_algae(old marsh)
   claim broods.sum(brood => brood.laid) == (old broods).sum(brood => brood.laid)
   claim broods.size == (old broods).size
-  claim every at in 0..broods.size {
-    broods[at].site == (old broods)[at].site and broods[at].frogs_mg == (old broods)[at].frogs_mg
+  claim every at in 0..broods.size { was_fed(old broods, broods, at, marsh) }
+
+  for done, site in Site.all {
+    invariant marsh.differs_only_in_algae(old marsh)
+    invariant broods.size == (old broods).size
+    invariant broods.sum(brood => brood.laid) == (old broods).sum(brood => brood.laid)
+    invariant every at in 0..broods.size { was_fed(old broods, broods, at, old marsh) }
+    invariant every at in 0..broods.size {
+      if Int(broods[at].site) >= done { broods[at] == (old broods)[at] }
+    }
+
+    feed_pool(site, edit broods, edit marsh, edit luck)
   }
+}
+
+// Says whether the brood at this index lost tadpoles only to hunger, to a predator that its pool
+// has, or to a tadpole there of three times their weight. In a dry pool, nothing happens to it.
+pub spec fn was_fed(before: [Brood], after: [Brood], at: Int, marsh: Marsh) -> Bool {
+  if before.size != after.size or not (0 <= at < after.size) { return false }
+  (was, now) = (before[at], after[at])
+  now.site == was.site
+    and (now == was or not marsh.pool(now.site).is_dry())
+    and now.frogs_mg == was.frogs_mg
+    and (every cause: Cause {
+      if now.lost.to(cause) != was.lost.to(cause) {
+        now.lost.to(cause) > was.lost.to(cause)
+          and (cause is :starved | :cannibals or hunts_in(cause, marsh.pool(now.site)))
+      }
+    })
+    and (now.lost.to(:cannibals) == was.lost.to(:cannibals)
+      or any small in was.tadpoles { may_hold(now.site, before, after, 3 * small.weight_mg) })
+}
+
+fn feed_pool(site: Site, edit broods: List<Brood>, edit marsh: Marsh, edit luck: random.Rng) {
+  claim marsh.differs_only_in_algae(old marsh)
+  claim broods.sum(brood => brood.laid) == (old broods).sum(brood => brood.laid)
+  claim broods.size == (old broods).size
+  claim every at in 0..broods.size { was_fed(old broods, broods, at, old marsh) }
 
   // Nothing happens to a brood in another pool.
   claim every at in 0..broods.size {
     if broods[at].site != site { broods[at] == (old broods)[at] }
-  }
-
-  // A brood's tadpoles die only of hunger, or of something that's in the pool.
-  claim every at in 0..broods.size {
-    every cause: Cause {
-      if broods[at].lost.to(cause) != (old broods)[at].lost.to(cause) {
-        cause is :starved | :cannibals or hunts_in(cause, (old marsh).pool(site))
-      }
-    }
-  }
-
-  // One that's swallowed leaves another in the pool of three times its weight.
-  claim every at in 0..broods.size {
-    if broods[at].lost.to(:cannibals) != (old broods)[at].lost.to(:cannibals) {
-      any small in (old broods)[at].tadpoles {
-        may_hold(site, old broods, broods, 3 * small.weight_mg)
-      }
-    }
   }
 
   pool = marsh.pool(site)

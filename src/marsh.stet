@@ -139,6 +139,12 @@ fn Channel.far_end(self, site: Site) -> Place? {
   if @upper == site { @lower } else if @lower == :pool(site) { :pool(@upper) } else { none }
 }
 
+pub spec fn Marsh.differs_only_in_algae(self, was: Marsh) -> Bool {
+  @soak_mm == was.soak_mm and every site: Site {
+    @pool(site) == Pool { ..was.pool(site), algae_mg: @pool(site).algae_mg }
+  }
+}
+
 pub fn Marsh.remove_algae(edit self, site: Site, eaten_mg: Size) {
   require eaten_mg <= @pool(site).algae_mg
 

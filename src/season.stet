@@ -1,9 +1,9 @@
 // One rainy season, a week at a time: the clutches in hand, and the broods in the pools.
 import random
 import ./brood { Brood }
-import ./feeding { feed_pool }
+import ./feeding { feed_pools }
 import ./marsh { Marsh, Site }
-import ./tally { Tally }
+import ./tally { Cause, Tally }
 import ./weather { Outlook, Sky, Weather, season_weeks }
 
 pub const clutch_size = 40
@@ -102,12 +102,51 @@ pub fn Season.lay(edit self, site: Site, clutches: Int) {
 pub fn Season.pass_week(edit self) {
   require not @is_over()
 
+  claim @broods.size == (old @broods).size
+
+  // A brood loses tadpoles to fish or larvae only if its own pool has them.
+  claim every at, was in old @broods {
+    (now, pool) = (@broods[at], @marsh.pool(was.site))
+    now.site == was.site
+      and (now.lost.to(:fish) == was.lost.to(:fish) or pool.fish > 0)
+      and (now.lost.to(:larvae) == was.lost.to(:larvae) or pool.larvae > 0)
+  }
+
+  // It loses any to cannibals only if its pool had a tadpole of three times the weight of one of
+  // its own.
+  claim every at, was in old @broods {
+    if @broods[at].lost.to(:cannibals) != was.lost.to(:cannibals) {
+      any small in was.tadpoles {
+        any other in 0..@broods.size {
+          @broods[other].site == was.site
+            and may_have_reached((old @broods)[other], @broods[other], 3 * small.weight_mg)
+        }
+      }
+    }
+  }
+
   @marsh.pass_week(@weather.weeks[@weeks_done].sky)
   @weeks_done += 1
-  for site in Site.all { feed_pool(site, edit @broods, edit @marsh, edit @luck) }
+  feed_pools(edit @broods, edit @marsh, edit @luck)
 
   weeks_left = season_weeks - @weeks_done
-  for edit brood in @broods { end_week(edit brood, @marsh, weeks_left, edit @luck) }
+  spec fed = @broods
+  for done, edit brood in @broods {
+    invariant every at in 0..done { none_was_eaten(fed[at], @broods[at]) }
+    invariant every at in 0..done {
+      if not @marsh.pool(fed[at].site).is_dry() {
+        every tadpole in fed[at].tadpoles {
+          may_have_reached(fed[at], @broods[at], tadpole.weight_mg)
+        }
+      }
+    }
+
+    invariant if weeks_left == 0 {
+      every at in 0..done { not @broods[at].is_in_water() }
+    }
+
+    end_week(edit brood, @marsh, weeks_left, edit @luck)
+  }
 
   if @weeks_done >= last_laying_week {
     @never_laid += @eggs_in_hand
@@ -115,7 +154,30 @@ pub fn Season.pass_week(edit self) {
   }
 }
 
+// Says whether the brood ended the week with a tadpole or a new frog of this weight, or else lost
+// one that may have been as heavy, since the weights of the dead aren't kept.
+spec fn may_have_reached(was: Brood, now: Brood, weight_mg: Int) -> Bool {
+  (any tadpole in now.tadpoles { tadpole.weight_mg >= weight_mg })
+    or (any at in was.frogs_mg.size..now.frogs_mg.size { now.frogs_mg[at] >= weight_mg })
+    or now.lost.to(:fish) > was.lost.to(:fish)
+    or now.lost.to(:larvae) > was.lost.to(:larvae)
+    or now.lost.to(:dry_season) > was.lost.to(:dry_season)
+}
+
+// Says whether the brood is in the same pool, and no more of it has been eaten.
+spec fn none_was_eaten(was: Brood, now: Brood) -> Bool {
+  now.site == was.site
+    and (every cause in [Cause.cannibals, :larvae, :fish] {
+      now.lost.to(cause) == was.lost.to(cause)
+    })
+}
+
 fn end_week(edit brood: Brood, marsh: Marsh, weeks_left: Int, edit luck: random.Rng) {
+  claim none_was_eaten(old brood, brood)
+  claim if not marsh.pool(brood.site).is_dry() {
+    every tadpole in (old brood).tadpoles { may_have_reached(old brood, brood, tadpole.weight_mg) }
+  }
+
   claim brood.laid == old brood.laid
   claim if weeks_left == 0 { not brood.is_in_water() }
 

@@ -126,3 +126,11 @@ test "fish eat a brood only once a flood has let them in" {
   season.pass_week()
   expect season.ledger().lost.to(:fish) > 0
 }
+
+test "a flood's predators eat the broods in the pools that they reach, and no others" {
+  var season = season_with([:rain, :storm, :dry], eggs: 480)
+  for site in [Site.oxbow, :claypan, :lily, :claypan] { season.lay(site, 3) }
+  pass_weeks(edit season, 3)
+  expect season.broods.map(brood => brood.lost.to(:fish) > 0) == [true, false, true, false]
+  expect season.broods.map(brood => brood.lost.to(:larvae) > 0) == [true, false, true, false]
+}
