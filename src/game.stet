@@ -1,6 +1,6 @@
 // The years of a game: each season's frogs lay the next season's eggs.
 import ./brood { Brood }
-import ./marsh { Marsh, Site }
+import ./marsh { Marsh, Site, fish_came_by_water }
 import ./season { Season, clutches_of }
 import ./streams
 import ./tadpole { min_frog_mg }
@@ -40,6 +40,8 @@ pub type Game {
   pub readonly season: Season,
   past: List<YearResult> = [],
 }
+  // Fish reach a new pool only through connected water.
+  claim every method { fish_came_by_water((old @season).marsh, @season.marsh) }
 
 pub fn Game.new(seed: Int, years: Years) -> Game {
   Game { seed, years, season: open_season(seed, 1, Marsh(), first_eggs) }

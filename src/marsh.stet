@@ -70,13 +70,15 @@ pub type Marsh { pub readonly pools: [Pool; pool_count], soak_mm: Size = 0 }
   }
 
   // Fish reach a new pool only through connected water.
-  claim every method {
-    every site: Site {
-      if @pools[Int(site)].fish > 0 and (old @pools)[Int(site)].fish == 0 {
-        any channel in channels { could_swim(old self, self, channel, site) }
-      }
+  claim every method { fish_came_by_water(old self, self) }
+
+pub spec fn fish_came_by_water(was: Marsh, now: Marsh) -> Bool {
+  every site: Site {
+    if now.pools[Int(site)].fish > 0 and was.pools[Int(site)].fish == 0 {
+      any channel in channels { could_swim(was, now, channel, site) }
     }
   }
+}
 
 // Says whether the channel is under water now, and leads to the site from a place that had fish.
 spec fn could_swim(was: Marsh, now: Marsh, channel: Channel, site: Site) -> Bool {
@@ -89,6 +91,13 @@ spec fn could_swim(was: Marsh, now: Marsh, channel: Channel, site: Site) -> Bool
         and ((site == channel.upper and was.pools[Int(lower)].fish > 0)
           or (site == lower and was.pools[upper].fish > 0))
     }
+}
+
+// The reports name the channels that are open, so none that fish use is left out.
+pub proof fn fish_use_only_open_channels(was: Marsh, now: Marsh, channel: Channel, site: Site) {
+  require could_swim(was, now, channel, site)
+
+  claim now.is_open(channel)
 }
 
 // Returns the marsh as it is when the first season opens. Only Oxbow has lasted from the year
@@ -196,6 +205,12 @@ fn after_week(pool: Pool, site: Site, sky: Sky) -> Pool {
 
 // Each joined place that has fish sends some in, and each joined pool sends in larvae too.
 fn Marsh.after_flood(self, site: Site) -> Pool {
+  claim result.depth_mm == @pool(site).depth_mm
+  claim if @pool(site).is_dry() { result == @pool(site) }
+  claim if result.fish > 0 and @pool(site).fish == 0 {
+    any channel in channels { could_swim(self, self, channel, site) }
+  }
+
   var pool = @pool(site)
   for place in @joined_to(site) {
     has_fish = match place {

@@ -2,7 +2,7 @@
 import random
 import ./brood { Brood }
 import ./feeding { feed_pools }
-import ./marsh { Marsh, Site }
+import ./marsh { Marsh, Site, fish_came_by_water }
 import ./tally { Cause, Tally }
 import ./weather { Outlook, Sky, Weather, season_weeks }
 
@@ -28,6 +28,9 @@ pub type Season {
     every brood in @broods { not brood.is_in_water() }
   }
   claim every method { @eggs_given == old @eggs_given }
+
+  // Fish reach a new pool only through connected water.
+  claim every method { fish_came_by_water(old @marsh, @marsh) }
 
 pub fn Season.new(
   take weather: Weather,
