@@ -40,6 +40,10 @@ pub type Game {
   pub readonly season: Season,
   past: List<YearResult> = [],
 }
+  // Each year's skies and forecasts come from the seed and the year alone.
+  claim @season.whole_weather() == weather.for_year(@seed, @past.size + 1)
+  claim every method { @seed == old @seed }
+
   // Fish reach a new pool only through connected water.
   claim every method { fish_came_by_water((old @season).marsh, @season.marsh) }
 
@@ -95,7 +99,7 @@ pub fn Game.start_next_year(edit self) {
 
   var marsh = copy @season.marsh
   marsh.pass_dry_season()
-  eggs = @next_eggs()
+  season = open_season(@seed, @year() + 1, marsh, @next_eggs())
   @past = @results()
-  @season = open_season(@seed, @year(), marsh, eggs)
+  @season = season
 }

@@ -53,6 +53,34 @@ test "what the player lays doesn't change the weather" (seed: Int) {
   expect finish_season(edit idle) == finish_season(edit busy)
 }
 
+// Plays four years, laying this many clutches a week, and returns what each week brought.
+fn weeks_seen(seed: Int, clutches_a_week: Int) -> List<(Outlook, Sky?, Sky?)> {
+  var game = Game(seed, 4), seen = List<(Outlook, Sky?, Sky?)>()
+  while not game.is_over() {
+    if game.season.is_over() { game.start_next_year() }
+    for _ in 0..min(clutches_a_week, game.season.clutches_in_hand()) {
+      game.lay(Site.all[1 + game.season.broods.size % 5], 1)
+    }
+
+    forecast = game.season.forecast()
+    game.pass_week()
+    seen.push((game.season.outlook(), forecast, game.season.last_sky()))
+  }
+
+  seen
+}
+
+test "every year shows its seed's outlook, forecasts and skies, however the clutches are laid" {
+  seed = each(1..=6)
+  var expected = List<(Outlook, Sky?, Sky?)>()
+  for year in 1..=4 {
+    rains = weather.for_year(seed, year)
+    for week in rains.weeks { expected.push((rains.outlook, week.forecast, week.sky)) }
+  }
+
+  expect weeks_seen(seed, each(2, 40)) == expected
+}
+
 // Lays a clutch as the season opens, and returns its tadpoles a week later.
 fn first_hatchlings(take season: Season) -> List<Tadpole> {
   season.lay(:sedge, 1)

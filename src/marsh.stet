@@ -119,11 +119,11 @@ pub fn Marsh.flood(self) -> Flood {
   if @soak_mm >= Flood.low.soak_mm { :low } else { :no_flood }
 }
 
-// Returns the flood that a week of this sky would bring.
-pub fn Marsh.flood_after(self, sky: Sky) -> Flood {
+// Returns the marsh as a week of this sky would leave it.
+pub fn Marsh.after(self, sky: Sky) -> Marsh {
   var later = copy self
   later.pass_week(sky)
-  later.flood()
+  later
 }
 
 pub fn Marsh.is_open(self, channel: Channel) -> Bool {
@@ -170,6 +170,8 @@ fn Marsh.open_season(edit self) {
 
 // Runs on from the end of one season to the opening of the next.
 pub fn Marsh.pass_dry_season(edit self) {
+  claim every site: Site { @pool(site).fish <= (old self).pool(site).fish }
+
   @soak_mm = 0
   for site in Site.all {
     for _ in 0..dry_season_weeks { @pools[Int(site)] = after_week(@pool(site), site, :dry) }

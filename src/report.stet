@@ -36,7 +36,7 @@ pub fn week(before: Season, season: Season) -> List<Text> {
 // Returns the line that asks for the player's next order.
 pub fn prompt(season: Season) -> Text {
   forecast = season.forecast() else return "Press Enter to wait for the next rains."
-  warning = match season.marsh.flood_after(forecast) {
+  warning = match season.marsh.after(forecast).flood() {
     :no_flood => ""
     :low => " (flood)"
     :high => " (high flood)"

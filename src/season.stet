@@ -29,6 +29,9 @@ pub type Season {
   }
   claim every method { @eggs_given == old @eggs_given }
 
+  // Nothing that the player does changes the weather.
+  claim every method { @weather == old @weather }
+
   // Fish reach a new pool only through connected water.
   claim every method { fish_came_by_water(old @marsh, @marsh) }
 
@@ -40,6 +43,9 @@ pub fn Season.new(
 ) -> Season {
   Season { weather, luck, marsh, eggs_given: eggs, eggs_in_hand: eggs }
 }
+
+// Only claims can read the weeks to come.
+pub spec fn Season.whole_weather(self) -> Weather { @weather }
 
 pub fn Season.outlook(self) -> Outlook { @weather.outlook }
 
@@ -90,6 +96,7 @@ pub fn Season.lay(edit self, site: Site, clutches: Int) {
   // An order is refused just when it asks for more than is in hand, and then nothing changes.
   claim fails == ((clutches - 1) * 40 >= old @eggs_in_hand)
   claim if fails { identical(self, old self) }
+  claim @weeks_done == old @weeks_done and @marsh == old @marsh
   claim if succeeds {
     @clutches_in_hand() == (old self).clutches_in_hand() - clutches
       and @broods.size == (old @broods).size + 1
@@ -105,7 +112,10 @@ pub fn Season.lay(edit self, site: Site, clutches: Int) {
 pub fn Season.pass_week(edit self) {
   require not @is_over()
 
-  claim @broods.size == (old @broods).size
+  claim @weeks_done == old @weeks_done + 1 and @broods.size == (old @broods).size
+
+  // The water, the floods and the predators follow the week's sky, whatever has been laid.
+  claim @marsh.differs_only_in_algae((old @marsh).after(@weather.weeks[old @weeks_done].sky))
 
   // A brood loses tadpoles to fish or larvae only if its own pool has them.
   claim every at, was in old @broods {
