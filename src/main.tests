@@ -11,6 +11,17 @@ test "a seed repeats its game" with scenarios {
   })
 }
 
+test "the seed that a game chose for itself repeats all of its years" with scenarios {
+  with_game(() => {
+    deal = "lay rut\nlay claypan\nlay wallow\nlay sedge\nlay lily\n".repeat(8)
+    orders = "{deal}next 16\n\n".repeat(3)
+    first = run_command("--years 3", input: orders)
+    seed = first.stdout.cut_last(' ').1?.trim_suffix(".\n") else ""
+    expect first.stdout.contains("Year 3 of 3") and first.stdout.contains("(seed {seed})")
+    expect run_command("--years 3 --seed {seed}", input: orders) == first
+  })
+}
+
 test "each line is answered before the next is typed" with scenarios {
   with_game(() => {
     game = start_command("--seed 1", has_terminal: true)

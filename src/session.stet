@@ -1,4 +1,5 @@
-// Answers each line that the player types. It uses no ports.
+// Answers each line that the player types. It uses no ports, so the same seed and the same orders
+// give the same game.
 import ./command { Command }
 import ./game { Game, Years }
 import ./guide
@@ -10,25 +11,40 @@ import ./yearbook
 
 pub type Session { game: Game, last_week: Season, has_quit: Bool = false }
 
-pub fn Session.new(seed: Int, years: Years) -> Session {
+pub fn Session.new(seed: Int, years: Years) -> Session uses nothing {
   game = Game(seed, years)
   Session { last_week: game.season, game }
 }
 
 pub fn Session.is_over(self) -> Bool { @has_quit or @game.is_over() }
 
-pub fn Session.opening(self) -> List<Text> {
+pub fn Session.opening(self) -> List<Text> uses nothing {
   var lines: List<Text> = [guide.introduction(@game.seed, @game.years)]
   lines.append(@year_opening())
   @with_prompt(lines)
 }
 
-pub fn Session.answer(edit self, line: Str) -> List<Text> {
+pub fn Session.answer(edit self, line: Str) -> List<Text> uses nothing {
   require not @is_over()
+
+  // A mistake, a question and a refused order each leave the whole game as it was.
+  claim if command.parse failed _ { identical(self, old self) }
+  claim every command.parse returned order {
+    if (old self).is_idle(order) { identical(self, old self) }
+  }
 
   order = command.parse(line) catch mistake { return ["{mistake.message}"] }
   lines = @obey(order)
   @with_prompt(lines)
+}
+
+// Says whether the order only asks to see something, or asks for more clutches than are in hand.
+spec fn Session.is_idle(self, order: Command) -> Bool {
+  match order {
+    :look | :ledger | :history | :map | :rules | :help => true
+    :lay(_, clutches) => (clutches - 1) * 40 >= @game.season.eggs_in_hand
+    :next(_) | :quit => false
+  }
 }
 
 fn Session.with_prompt(self, take lines: List<Text>) -> List<Text> {
@@ -37,6 +53,8 @@ fn Session.with_prompt(self, take lines: List<Text>) -> List<Text> {
 }
 
 fn Session.obey(edit self, order: Command) -> List<Text> {
+  claim if (old self).is_idle(order) { identical(self, old self) }
+
   match order {
     :lay(site, clutches) => @lay(site, clutches)
     :next(weeks) => if @game.season.is_over() { @start_next_year() } else { @pass_weeks(weeks) }

@@ -48,3 +48,33 @@ test "any orders get an answer that fits an 80-column screen" (seed: Int, orders
     expect not answer.is_blank() and answer.lines().all(row => row.size < 80)
   }
 }
+
+const idle_lines: List<Text> = [
+  "look", "ledger", "history", "map", "rules", "help",
+  "hop", "lay creek", "lay rut 0", "next two", "lay rut 99",
+]
+
+// A year's orders, which lay some clutches at once and some later, and then open the next year.
+const year_of_orders: List<Text> = [
+  "lay claypan", "lay wallow 2", "next 2", "lay sedge 2", "lay rut", "", "lay lily 2", "lay rut 2",
+  "next 16", "next 16",
+]
+
+test "looking around and making mistakes leave the rest of a game as it was" {
+  seed = each(1..=4)
+  var plain = Session(seed, 3), curious = Session(seed, 3), turn = 0
+  while not plain.is_over() {
+    for line in idle_lines { _ = curious.answer(line) }
+    order = year_of_orders[turn % year_of_orders.size]
+    expect curious.answer(order) == plain.answer(order)
+    turn += 1
+  }
+
+  expect curious.is_over() and plain.game.year() == 3
+}
+
+test "look repeats the week's report" {
+  var session = Session(1, 7)
+  report = last_answer(edit session, ["lay lily 3", "next 4", "next"])
+  expect last_answer(edit session, ["ledger", "hop", "look"]) == report
+}
