@@ -19,9 +19,16 @@ pub type Brood {
   // Every egg is living, or lost to a named cause.
   claim @laid == @eggs + @tadpoles.size + @frogs_mg.size + @lost.counts.sum()
 
-  // No tadpole becomes a frog below the minimum size.
-  claim every weight_mg in @frogs_mg { weight_mg >= min_frog_mg }
+  // No tadpole becomes a frog below the minimum size, which is written out so that a slip in
+  // min_frog_mg can't lower it.
+  claim every weight_mg in @frogs_mg { weight_mg >= 200 }
   claim every method { @laid == old @laid and @site == old @site }
+
+  // A frog stays a frog, and a loss keeps its cause.
+  claim every method {
+    (old @frogs_mg).is_prefix_of(@frogs_mg)
+      and every cause: Cause { @lost.to(cause) >= (old @lost).to(cause) }
+  }
 
 pub fn Brood.new(site: Site, eggs: Size) -> Brood { Brood { site, laid: eggs, eggs } }
 

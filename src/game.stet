@@ -27,6 +27,10 @@ pub proof fn a_bigger_frog_never_leaves_fewer_eggs(small_mg: Size, big_mg: Size)
 }
 
 pub fn eggs_from_broods(broods: [Brood]) -> Size {
+  // No frog is left out, and no eggs come from anything else.
+  claim result >= broods.sum(brood => brood.frogs_mg.size)
+  claim if broods.all(brood => brood.frogs_mg.is_empty()) { result == 0 }
+
   broods.sum(brood => brood.frogs_mg.sum(weight_mg => eggs_from_frog(weight_mg)))
 }
 
@@ -93,6 +97,7 @@ pub fn Game.start_next_year(edit self) {
 
   // The new season has just the eggs of the last one's frogs, and no fish have moved in between.
   claim @season.eggs_given == eggs_from_broods((old @season).broods)
+  claim @season.eggs_in_hand == @season.eggs_given and @season.broods.is_empty()
   claim every site: Site {
     @season.marsh.pool(site).fish <= (old @season).marsh.pool(site).fish
   }

@@ -27,7 +27,9 @@ pub type Season {
   claim if @weeks_done == season_weeks {
     every brood in @broods { not brood.is_in_water() }
   }
-  claim every method { @eggs_given == old @eggs_given }
+  claim every method {
+    @eggs_given == old @eggs_given and @eggs_in_hand <= old @eggs_in_hand
+  }
 
   // Nothing that the player does changes the weather.
   claim every method { @weather == old @weather }
@@ -101,6 +103,13 @@ pub fn Season.lay(edit self, site: Site, clutches: Int) {
     @clutches_in_hand() == (old self).clutches_in_hand() - clutches
       and @broods.size == (old @broods).size + 1
       and @broods[@broods.size - 1].site == site
+  }
+
+  // The new brood is all eggs, 40 to a clutch while they last, and the others are left alone.
+  claim if succeeds {
+    @broods[..@broods.size - 1] == old @broods
+      and @broods[@broods.size - 1].eggs == min(clutches * 40, old @eggs_in_hand)
+      and @eggs_in_hand == old @eggs_in_hand - @broods[@broods.size - 1].eggs
   }
 
   if clutches > @clutches_in_hand() { fail TooFewClutches {} }
