@@ -54,7 +54,6 @@ pub fn Brood.settle(edit self, fates: [Fate]) {
   @tadpoles.clear()
   for at, fate in fates {
     invariant @tadpoles.size + @lost.counts.sum() == at + (old @lost).counts.sum()
-    invariant @tadpoles == fates[..at].filter_map(each => survivor(each))
     invariant every cause: Cause {
       @lost.to(cause) == (old @lost).to(cause) + fates[..at].count(each => each == :dies(cause))
     }

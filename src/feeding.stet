@@ -17,9 +17,9 @@ pub fn feed_pools(edit broods: List<Brood>, edit marsh: Marsh, edit luck: random
 
   for done, site in Site.all {
     invariant marsh.differs_only_in_algae(old marsh)
-    invariant broods.size == (old broods).size
-    invariant broods.sum(brood => brood.laid) == (old broods).sum(brood => brood.laid)
     invariant every at in 0..broods.size { was_fed(old broods, broods, at, old marsh) }
+
+    // The broods in the pools that are still to come haven't been touched.
     invariant every at in 0..broods.size {
       if Int(broods[at].site) >= done { broods[at] == (old broods)[at] }
     }
@@ -98,10 +98,7 @@ fn gather(site: Site, broods: [Brood]) -> List<Tadpole> {
   claim every at in 0..broods.size { is_listed(site, broods, at, result) }
 
   var tadpoles = List<Tadpole>()
-  for done, brood in broods {
-    invariant tadpoles.size == crowd(site, broods[..done])
-    invariant every at in 0..done { is_listed(site, broods, at, tadpoles) }
-
+  for brood in broods {
     if brood.site == site { tadpoles.extend(brood.tadpoles) }
   }
 
@@ -119,7 +116,6 @@ fn hand_back(site: Site, edit broods: List<Brood>, fates: [Fate]) {
   var first = 0
   for done, edit brood in broods {
     invariant first == crowd(site, (old broods)[..done])
-    invariant every at in 0..done { has_its_fates(site, old broods, broods[at], at, fates) }
 
     if brood.site != site { continue }
     end = first + brood.tadpoles.size

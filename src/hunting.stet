@@ -75,16 +75,13 @@ fn eat_each_other(edit fates: List<Fate>, is_algae_short: Bool, edit luck: rando
 
   strikes = if is_algae_short { strikes_per_hungry_tadpole } else { strikes_per_fed_tadpole }
   for hunter in 0..fates.size {
-    invariant is_fairly_eaten(old fates, fates)
+    // Those that haven't had their turn yet have gained nothing.
     invariant every at in hunter..fates.size {
       fates[at] is :dies(_) or fates[at] == (old fates)[at]
     }
 
     for strike in 0..strikes {
       invariant is_fairly_eaten(old fates, fates)
-      invariant every at in hunter + 1..fates.size {
-        fates[at] is :dies(_) or fates[at] == (old fates)[at]
-      }
 
       // A meal adds at most a sixth to its weight, and it gets at most three strikes.
       invariant if strike < 3 and fates[hunter] is :lives(big) {

@@ -14,6 +14,7 @@ spec fn owner(site: Site, broods: [Brood], position: Int) -> Int {
   if position >= crowd(site, broods[..last]) { last } else { owner(site, broods[..last], position) }
 }
 
+// A heavy tadpole in the list, or one that a predator caught, shows in the brood that owns it.
 proof fn eater_is_in_a_brood(
   site: Site,
   before: [Brood],
@@ -29,14 +30,10 @@ proof fn eater_is_in_a_brood(
   claim may_hold(site, before, after, weight_mg)
 
   at = owner(site, before, eater)
-  first = crowd(site, before[..at])
   prove has_its_fates(site, before, after[at], at, fates)
-  own = fates[first..first + before[at].tadpoles.size]
-  prove own[eater - first] == fates[eater]
-  if fates[eater] is :lives(big) { prove after[at].tadpoles.has(big) }
-  if fates[eater] is :dies(cause) { prove after[at].lost.to(cause) > before[at].lost.to(cause) }
 }
 
+// Finds the tadpole that a brood lost in the list, and then its eater, and then the eater's brood.
 proof fn eaters_are_in_broods(
   site: Site,
   before: [Brood],
@@ -60,20 +57,15 @@ proof fn eaters_are_in_broods(
       any small in before[at].tadpoles { may_hold(site, before, after, 3 * small.weight_mg) }
     }
   } by {
-    prove has_its_fates(site, before, after[at], at, fates)
-    prove is_listed(site, before, at, tadpoles)
     first = crowd(site, before[..at])
     own = fates[first..first + before[at].tadpoles.size]
     if own.find_where(each => each == :dies(:cannibals)) is some(nth) {
       small = before[at].tadpoles[nth]
-      prove tadpoles[first + nth] == small and fates[first + nth] == :dies(:cannibals)
       if fates.find_where(
         each => weighs_at_least(each, 3 * small.weight_mg) or each is :dies(:fish | :larvae)
       ) is some(eater) {
         eater_is_in_a_brood(site, before, after, fates, eater, 3 * small.weight_mg)
       }
-
-      prove may_hold(site, before, after, 3 * small.weight_mg)
     }
   }
 }
