@@ -44,26 +44,52 @@ ends with this report:
     Week 6 forecast: steady rain.
 
 ## What's proved
-- Every egg that a season gives is in hand, in a nest, a tadpole, a frog, or lost to a named cause,
-  and the ledger's figures add up to them all. When the season ends, each is a frog or lost.
-- No frog weighs less than 200 mg, and no tadpole's weight is rounded up as it becomes one.
-- Fish appear in a pool only in a week when a flooded channel joins it to the creek, or to a pool
-  that already had fish. None spread between seasons, and a dry pool has no fish or larvae.
-- An order to lay is refused exactly when it asks for more clutches than are in hand, and then it
-  changes nothing. Otherwise it uses just that many, in the pool that was chosen.
-- A new season has just the eggs that were counted for the last one's frogs. Each frog is good for
-  at least one, and a bigger frog never for fewer. Adding them up is only tested.
-- A hunt loses no tadpole to fish or larvae unless the pool has them, and a tadpole swallows only
-  one of at most a third of its weight. Giving each brood its own tadpoles' fates is only tested.
+The proofs stop at the game's state. Reading orders, and all that's printed, are only tested.
+
+- **Eggs.** Every egg that a season gives is in hand, in a nest, a tadpole, a frog, or lost to a
+  named cause, and the ledger's figures add up to them all. When the season ends, each is a frog or
+  lost. That a loss to drying, floods or hunger gets the right name is only tested.
+- **Frogs.** No frog weighs less than 200 mg, and no tadpole's weight is rounded up as it becomes
+  one.
+- **Fish.** In every step of a game, fish appear in a pool only if a flooded channel joins it to
+  the creek, or to a pool that already had fish. None spread between seasons, and a dry pool has no
+  fish or larvae. The proof takes the list of channels as given.
+- **Laying.** An order to lay is refused exactly when it asks for more clutches than are in hand,
+  and then it changes nothing. Otherwise it uses just that many, and all of their eggs go into one
+  new brood in the pool that was chosen.
+- **Next year.** A new season has just the eggs that were counted for the last one's frogs. That's
+  at least one for each frog, and a bigger frog is never good for fewer. The exact count is only
+  tested.
+- **Predators.** Over a whole week, a brood loses tadpoles to fish or larvae only if its own pool
+  has them, once that week's flood has passed.
+- **Cannibals.** A tadpole swallows only one of at most a third of its weight at that moment. It
+  can fatten as it hunts, but none is swallowed unless its pool had one of twice its weight before
+  the hunt.
+- **Cannibals, over a whole week.** If a brood loses any to them, its pool ends the week with a
+  tadpole or a new frog of three times what one of that brood weighed as the week began. The dead
+  aren't weighed, so this leaves out a week in which fish, larvae or the dry season took a tadpole
+  from that pool. The rule above still holds then.
+- **Weather.** Each year's outlook, skies and forecasts depend only on the seed and the year. A
+  week's water, floods and predators follow its sky, whatever has been laid. The code that answers
+  orders can't read a clock or any chance but the seed's.
+- **Orders that change nothing.** `look`, `ledger`, `history`, `map`, `rules`, `help`, a line that
+  isn't understood and a refused `lay` each leave the whole game exactly as it was.
 
 ## What's only tested
-- The weather, that a seed repeats its game, and that orders don't change the weather.
+- What the weather is like, that two seeds keep the weather that they have now, and that a seed
+  repeats a game of several years.
+- That the tadpoles' luck and the weather draw different numbers. It's proved only that
+  src/streams.stet gives each use a different stream.
 - How pools fill and dry, when floods come, and how larvae collect.
 - Nests, growth, starvation, hurrying, and how many tadpoles the predators take.
 - Reading orders, and all that's printed. test/run.sh plays whole games through the built program,
-  and checks the printed ledgers and frog weights.
+  and checks the printed ledgers and frog weights. src/floods.tests checks, in 40 games, that each
+  arrival of fish is printed, with a flood that joins that pool to the creek or to one with fish.
+- The `map` and `rules` pages. The drawing is compared with the real channels, and each figure in
+  the rules is measured in the game. The pools' descriptions are checked only where they name a
+  flood or say that fish can't come.
 - The balance. In src/balance.tests, laying in one pool never wins, dealing the clutches around
   blindly sometimes does, and choosing with care usually does.
 
 Indexes and arithmetic that aren't proved safe are checked at run time, as is the rule that
-tadpoles can't eat more algae than their pool has.
+tadpoles can't eat more algae than their pool has. The proofs don't rule out such a check failing.
