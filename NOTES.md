@@ -29,7 +29,7 @@ Beyond those:
 - Floods come from rain on ground that's already wet. They move fish and larvae, never tadpoles.
 - A week goes in this order: rain and floods, grazing, cannibals, larvae, fish, hatching, and leaving
   the water. So a hatchling is safe in the week that it hatches.
-- A cannibal gains half of its meal's weight at once, so its next meal that week can be bigger.
+- A cannibal gains half of its meal's weight at once, so its next meal can be bigger.
 - The tadpoles' luck comes from the seed too, but is drawn apart from the weather.
 - The dry season is 14 rainless weeks. A pool that outlasts it keeps its predators.
 - The first year starts with fish and larvae in Oxbow.
@@ -37,5 +37,5 @@ Beyond those:
 - Each `lay` order makes one brood. A nest may be laid in a dry pool, with a warning.
 - `next WEEKS` stops early at the last chance to lay, and at the end of a season.
 - Once no eggs or tadpoles are left, the rest of the season passes with only its floods reported.
-- Orders ignore case, and any start of a pool's name will do. A mistaken order, or one that only
-  shows something, changes nothing.
+- Orders ignore case, and any start of a pool's name will do. A mistaken order, or one that
+  only shows something, changes nothing.

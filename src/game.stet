@@ -88,7 +88,16 @@ pub fn Game.results(self) -> List<YearResult> {
   ]
 }
 
-pub fn Game.lay(edit self, site: Site, clutches: Int) { @season.lay(site, clutches) }
+pub fn Game.lay(edit self, site: Site, clutches: Int) {
+  // The game refuses no order that the season would take.
+  claim fails == ((clutches - 1) * 40 >= (old @season).eggs_in_hand)
+  claim if succeeds {
+    @season.clutches_in_hand() == (old @season).clutches_in_hand() - clutches
+      and @season.broods.last()?.site == site
+  }
+
+  @season.lay(site, clutches)
+}
 
 pub fn Game.pass_week(edit self) { @season.pass_week() }
 
