@@ -81,6 +81,7 @@ fn eat_each_other(edit fates: List<Fate>, is_algae_short: Bool, edit luck: rando
     }
 
     for strike in 0..strikes {
+      // An eater that's swallowed in its turn leaves one that's heavier still.
       invariant is_fairly_eaten(old fates, fates)
 
       // A meal adds at most a sixth to its weight, and it gets at most three strikes.
