@@ -81,6 +81,19 @@ test "the rules give the weights at which tadpoles leave the water" {
   expect_rule("and for {leaving_weight_mg(1)} mg with one.")
 }
 
+test "the rules say that small tadpoles die with the season, even in a pool that never dries" {
+  var season = season_with([:rain], eggs: 1200)
+  pass_weeks(edit season, 7)
+  season.lay(:oxbow, 30)
+  pass_weeks(edit season, 9)
+  expect season.ledger().lost.to(:dry_season) > 0
+
+  var next_year = copy season.marsh
+  next_year.pass_dry_season()
+  expect next_year.pool(:oxbow).fish > 0  // So it held water all the way through.
+  expect_rule("can't leave, and die if the pool dries or the season ends.")
+}
+
 // Returns the heaviest weight at which a crowd loses any to this cause, beside a tadpole of 600 mg.
 fn heaviest_lost_to(cause: Cause, pool: Pool) -> Int {
   for weight_mg in reverse 1..=600 {
