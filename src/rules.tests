@@ -27,6 +27,23 @@ fn weeks_until(take season: Season, is_done: fn(Season) -> Bool) -> Int {
   season.weeks_done - start
 }
 
+// A new cause of loss won't compile until it has a row here.
+table warning_of(cause: Cause) -> Str {
+  :never_laid  => "Lay by week 8 of 16, or they're lost"
+  :nest_dried  => "its foam can sit out one dry week"
+  :washed_away => "A flood that joins its pool to another takes half its eggs"
+  :starved     => "In a crowd they stall, and then starve"
+  :cannibals   => "A tadpole can swallow one"
+  :larvae      => "Dragonfly larvae gather in a pool"
+  :fish        => "Fish eat tadpoles"
+  :stranded    => "die if the pool dries"
+  :dry_season  => "or the season ends"
+}
+
+test "the rules warn of every way in which an egg can be lost" {
+  expect_rule(warning_of(each(Cause.all)))
+}
+
 test "the rules give a clutch's size, its deadline, and the time that it takes to hatch" {
   var season = season_with([:rain])
   season.lay(:wallow, 1)
