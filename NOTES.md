@@ -9,6 +9,8 @@
   clutch that's still in hand then are lost to a cause of their own, "never laid".
 - It doesn't say where the first fish come from. They live in a creek that never dries, and in which
   no nest can be laid.
+- It doesn't say whether tadpoles can wait out the dry season. Any that are under 200 mg when the
+  season ends are lost, even in a pool that never dries. The alternative is to let those live on.
 
 ## Rules that must always hold
 1. Every egg is accounted for: it's living, or lost to a named cause.

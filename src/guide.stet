@@ -72,7 +72,8 @@ pub fn rules() -> Text {
     Water      "Lasts" is how long a pool would take to dry with no rain. Tadpoles
                become frogs at {full_frog_mg} mg, but settle for {hurried_frog_mg} mg with two weeks of
                water left, and for {min_frog_mg} mg with one. The season's end hurries them
-               too. Any that are smaller can't leave, and die if the pool dries.
+               too. Any that are smaller can't leave, and die if the pool dries or
+               the season ends.
     Cannibals  A tadpole can swallow one a third of its weight, and tries more
                often when algae is short. Beware of laying among older broods.
     Larvae     Dragonfly larvae gather in a pool after {weeks_before_larvae} wet weeks, and floods
