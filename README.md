@@ -57,9 +57,8 @@ The proofs stop at the game's state. Reading orders, and all that's printed, are
 - **Laying.** An order to lay is refused exactly when it asks for more clutches than are in hand,
   and then it changes nothing. Otherwise it uses just that many, and all of their eggs go into one
   new brood in the pool that was chosen.
-- **Next year.** A new season has just the eggs that were counted for the last one's frogs. That's
-  at least one for each frog, and a bigger frog is never good for fewer. The exact count is only
-  tested.
+- **Next year.** A new season has just the eggs of the last one's frogs: one for each frog, and one
+  more for each 150 mg that it weighed over 200. So a bigger frog is never good for fewer.
 - **Predators.** Over a whole week, a brood loses tadpoles to fish or larvae only if its own pool
   has them, once that week's flood has passed.
 - **Cannibals.** A tadpole swallows only one of at most a third of its weight at that moment. It

@@ -31,6 +31,9 @@ pub fn eggs_from_broods(broods: [Brood]) -> Size {
   claim result >= broods.sum(brood => brood.frogs_mg.size)
   claim if broods.all(brood => brood.frogs_mg.is_empty()) { result == 0 }
 
+  // Each frog counts by its own weight, with the figures of the rules page.
+  claim result == broods.sum(brood => brood.frogs_mg.sum(weight_mg => 1 + (weight_mg - 200) / 150))
+
   broods.sum(brood => brood.frogs_mg.sum(weight_mg => eggs_from_frog(weight_mg)))
 }
 
