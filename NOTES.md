@@ -31,6 +31,8 @@ Beyond those:
 - Floods come from rain on ground that's already wet. They move fish and larvae, never tadpoles.
 - A week goes in this order: rain and floods, grazing, cannibals, larvae, fish, hatching, and leaving
   the water. So a hatchling is safe in the week that it hatches.
+- The map gives the algae that a full pool grows. A nearly empty one grows half as much, uneaten
+  algae builds up to two weeks' growth, and a dry pool loses it all. A season opens with one week's.
 - A cannibal gains half of its meal's weight at once, so its next meal can be bigger.
 - The tadpoles' luck comes from the seed too, but is drawn apart from the weather.
 - The dry season is 14 rainless weeks. A pool that outlasts it keeps its predators.

@@ -68,9 +68,10 @@ The proofs stop at the game's state. Reading orders, and all that's printed, are
   tadpole or a new frog of three times what one of that brood weighed as the week began. The dead
   aren't weighed, so this leaves out a week in which fish, larvae or the dry season took a tadpole
   from that pool. The rule above still holds then.
-- **Weather.** Each year's outlook, skies and forecasts depend only on the seed and the year. A
-  week's water, floods and predators follow its sky, whatever has been laid. The code that answers
-  orders can't read a clock or any chance but the seed's.
+- **Weather.** Each year's outlook, skies and forecasts depend only on the seed and the year. The
+  water, floods and predators follow from the skies, in each week and across the dry season,
+  whatever has been laid. The code that answers orders can't read a clock or any chance but the
+  seed's.
 - **Orders that change nothing.** `look`, `ledger`, `history`, `map`, `rules`, `help`, a line that
   isn't understood and a refused `lay` each leave the whole game exactly as it was.
 

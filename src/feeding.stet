@@ -1,5 +1,6 @@
 // A week's eating. The tadpoles of a pool live together, whichever broods they came from.
 import random
+import ./algae { Algae }
 import ./brood { Brood }
 import ./grazing
 import ./hunting { hunts_in, weighs_at_least }
@@ -9,22 +10,25 @@ import ./tally { Cause }
 
 part proofs/feeding
 
-pub fn feed_pools(edit broods: List<Brood>, edit marsh: Marsh, edit luck: random.Rng) {
-  claim marsh.differs_only_in_algae(old marsh)
+pub fn feed_pools(
+  edit broods: List<Brood>,
+  marsh: Marsh,
+  edit algae: Algae,
+  edit luck: random.Rng,
+) {
   claim broods.sum(brood => brood.laid) == (old broods).sum(brood => brood.laid)
   claim broods.size == (old broods).size
   claim every at in 0..broods.size { was_fed(old broods, broods, at, marsh) }
 
   for done, site in Site.all {
-    invariant marsh.differs_only_in_algae(old marsh)
-    invariant every at in 0..broods.size { was_fed(old broods, broods, at, old marsh) }
+    invariant every at in 0..broods.size { was_fed(old broods, broods, at, marsh) }
 
     // The broods in the pools that are still to come haven't been touched.
     invariant every at in 0..broods.size {
       if Int(broods[at].site) >= done { broods[at] == (old broods)[at] }
     }
 
-    feed_pool(site, edit broods, edit marsh, edit luck)
+    feed_pool(site, edit broods, marsh, edit algae, edit luck)
   }
 }
 
@@ -46,11 +50,16 @@ pub spec fn was_fed(before: [Brood], after: [Brood], at: Int, marsh: Marsh) -> B
       or any small in was.tadpoles { may_hold(now.site, before, after, 3 * small.weight_mg) })
 }
 
-fn feed_pool(site: Site, edit broods: List<Brood>, edit marsh: Marsh, edit luck: random.Rng) {
-  claim marsh.differs_only_in_algae(old marsh)
+fn feed_pool(
+  site: Site,
+  edit broods: List<Brood>,
+  marsh: Marsh,
+  edit algae: Algae,
+  edit luck: random.Rng,
+) {
   claim broods.sum(brood => brood.laid) == (old broods).sum(brood => brood.laid)
   claim broods.size == (old broods).size
-  claim every at in 0..broods.size { was_fed(old broods, broods, at, old marsh) }
+  claim every at in 0..broods.size { was_fed(old broods, broods, at, marsh) }
 
   // Nothing happens to a brood in another pool.
   claim every at in 0..broods.size {
@@ -61,8 +70,8 @@ fn feed_pool(site: Site, edit broods: List<Brood>, edit marsh: Marsh, edit luck:
   if pool.is_dry() { return }
 
   tadpoles = gather(site, broods)
-  var meal = grazing.graze(tadpoles, pool.algae_mg, site.warmth, edit luck)
-  marsh.remove_algae(site, meal.eaten_mg)
+  var meal = grazing.graze(tadpoles, algae.mg_in(site), site.warmth, edit luck)
+  algae.remove(site, meal.eaten_mg)
   hunting.hunt(edit meal.fates, pool, meal.is_short, edit luck)
   hand_back(site, edit broods, meal.fates)
   proof eaters_are_in_broods(site, old broods, broods, tadpoles, meal.fates)

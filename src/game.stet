@@ -114,9 +114,10 @@ pub fn Game.start_next_year(edit self) {
     @season.marsh.pool(site).fish <= (old @season).marsh.pool(site).fish
   }
 
-  var marsh = copy @season.marsh
-  marsh.pass_dry_season()
-  season = open_season(@seed, @year() + 1, marsh, @next_eggs())
+  // The marsh that it opens with doesn't depend on what was laid.
+  claim @season.marsh == (old @season).marsh.after_dry_season()
+
+  season = open_season(@seed, @year() + 1, @season.marsh.after_dry_season(), @next_eggs())
   @past = @results()
   @season = season
 }

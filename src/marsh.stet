@@ -1,4 +1,4 @@
-// The pools: their water and algae, the floods that join them, and the predators that they collect.
+// The pools: their water, the floods that join them, and the predators that they collect.
 import ./weather { Sky }
 
 // A pool rises by `runoff` times the rainfall, up to its brim, and falls by loss_mm every week.
@@ -15,7 +15,7 @@ pub table Site | title: Str | brim_mm: Int | runoff: Int | loss_mm: Int | algae_
   oxbow     | "Oxbow"     | 1100 | 4 | 50 | 14000 | 80  | 10
 }
 
-const pool_count = 7
+pub const pool_count = 7
 
 // The creek never dries, and always has fish.
 pub type Place = creek | pool(Site)
@@ -45,21 +45,12 @@ const first_rains_mm = 110
 // Between two seasons, no rain falls for this long.
 const dry_season_weeks = 14
 
-// Uneaten algae builds up to this many weeks' growth.
-const algae_weeks = 2
-
 // Dragonfly larvae start to hatch in a pool once it has held water for this long.
 pub const weeks_before_larvae = 4
 const larvae_per_fish_room = 3
 const fish_per_crossing = 2
 
-pub data Pool {
-  depth_mm: Size = 0,
-  wet_weeks: Size = 0,
-  algae_mg: Size = 0,
-  larvae: Size = 0,
-  fish: Size = 0,
-}
+pub data Pool { depth_mm: Size = 0, wet_weeks: Size = 0, larvae: Size = 0, fish: Size = 0 }
 
 pub fn Pool.is_dry(self) -> Bool { @depth_mm == 0 }
 
@@ -126,6 +117,13 @@ pub fn Marsh.after(self, sky: Sky) -> Marsh {
   later
 }
 
+// Returns the marsh as it will be when the next season opens.
+pub fn Marsh.after_dry_season(self) -> Marsh {
+  var later = copy self
+  later.pass_dry_season()
+  later
+}
+
 pub fn Marsh.is_open(self, channel: Channel) -> Bool {
   Int(@flood()) >= Int(channel.flood)
     and @has_water(:pool(channel.upper))
@@ -148,23 +146,10 @@ fn Channel.far_end(self, site: Site) -> Place? {
   if @upper == site { @lower } else if @lower == :pool(site) { :pool(@upper) } else { none }
 }
 
-pub spec fn Marsh.differs_only_in_algae(self, was: Marsh) -> Bool {
-  @soak_mm == was.soak_mm and every site: Site {
-    @pool(site) == Pool { ..was.pool(site), algae_mg: @pool(site).algae_mg }
-  }
-}
-
-pub fn Marsh.remove_algae(edit self, site: Site, eaten_mg: Size) {
-  require eaten_mg <= @pool(site).algae_mg
-
-  @pools[Int(site)].algae_mg -= eaten_mg
-}
-
 fn Marsh.open_season(edit self) {
   for site in Site.all {
     edit pool = @pools[Int(site)]
     pool.depth_mm = min(pool.depth_mm + first_rains_mm * site.runoff, site.brim_mm)
-    pool.algae_mg = site.algae_mg
   }
 }
 
@@ -193,13 +178,10 @@ fn after_week(pool: Pool, site: Site, sky: Sky) -> Pool {
   depth_mm = min(pool.depth_mm + sky.rain_mm * site.runoff - site.loss_mm, site.brim_mm)
   if depth_mm <= 0 { return Pool {} }
 
-  // A nearly empty pool grows half as much algae as a full one.
-  growth = site.algae_mg * (site.brim_mm + depth_mm) / (2 * site.brim_mm)
   hatched = if pool.wet_weeks >= weeks_before_larvae { 1 } else { 0 }
   Pool {
     depth_mm,
     wet_weeks: pool.wet_weeks + 1,
-    algae_mg: min(pool.algae_mg + growth, site.algae_mg * algae_weeks),
     larvae: min(pool.larvae + hatched, site.room * larvae_per_fish_room),
     fish: pool.fish,
   }

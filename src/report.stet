@@ -20,7 +20,7 @@ pub fn week(before: Season, season: Season) -> List<Text> {
 
   lines.append(["", row("Pool", "Water", "Lasts", "Algae", "Predators")])
   for site in Site.all {
-    lines.push(pool_row(season.marsh, site))
+    lines.push(pool_row(season.marsh, site, season.algae.mg_in(site)))
     for at, brood in season.broods {
       if brood.site != site { continue }
 
@@ -98,7 +98,7 @@ fn row(title: Str, water: Str, lasts: Str, algae: Str, predators: Str) -> Text {
   "{cells.trim_end()}"
 }
 
-fn pool_row(marsh: Marsh, site: Site) -> Text {
+fn pool_row(marsh: Marsh, site: Site, algae_mg: Size) -> Text {
   pool = marsh.pool(site)
   if pool.is_dry() { return "{site.title.pad_end(11)}{gauge(pool, site)}    dry" }
   depth = "{pool.depth_mm.ceil_div(10)} cm"
@@ -107,7 +107,7 @@ fn pool_row(marsh: Marsh, site: Site) -> Text {
     site.title,
     "{gauge(pool, site)} {depth.pad_start(6)}",
     lasts,
-    prose.grams(pool.algae_mg),
+    prose.grams(algae_mg),
     predators(pool),
   )
 }

@@ -105,9 +105,7 @@ test "the rules say that small tadpoles die with the season, even in a pool that
   pass_weeks(edit season, 9)
   expect season.ledger().lost.to(:dry_season) > 0
 
-  var next_year = copy season.marsh
-  next_year.pass_dry_season()
-  expect next_year.pool(:oxbow).fish > 0  // So it held water all the way through.
+  expect season.marsh.after_dry_season().pool(:oxbow).fish > 0  // So it never dried.
   expect_rule("can't leave, and die if the pool dries or the season ends.")
 }
 

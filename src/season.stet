@@ -1,5 +1,6 @@
 // One rainy season, a week at a time: the clutches in hand, and the broods in the pools.
 import random
+import ./algae { Algae }
 import ./brood { Brood }
 import ./feeding { feed_pools }
 import ./marsh { Marsh, Site, fish_came_by_water }
@@ -13,6 +14,7 @@ pub type Season {
   weather: Weather,
   luck: random.Rng,
   pub readonly marsh: Marsh,
+  pub readonly algae: Algae,
   pub readonly weeks_done: Size = 0,
   pub readonly eggs_given: Size,
   pub readonly eggs_in_hand: Size,
@@ -43,7 +45,7 @@ pub fn Season.new(
   marsh: Marsh,
   eggs: Size,
 ) -> Season {
-  Season { weather, luck, marsh, eggs_given: eggs, eggs_in_hand: eggs }
+  Season { weather, luck, marsh, algae: Algae(), eggs_given: eggs, eggs_in_hand: eggs }
 }
 
 // Only claims can read the weeks to come.
@@ -98,7 +100,7 @@ pub fn Season.lay(edit self, site: Site, clutches: Int) {
   // An order is refused just when it asks for more than is in hand, and then nothing changes.
   claim fails == ((clutches - 1) * 40 >= old @eggs_in_hand)
   claim if fails { identical(self, old self) }
-  claim @weeks_done == old @weeks_done and @marsh == old @marsh
+  claim @weeks_done == old @weeks_done and @marsh == old @marsh and @algae == old @algae
   claim if succeeds {
     @clutches_in_hand() == (old self).clutches_in_hand() - clutches
       and @broods.size == (old @broods).size + 1
@@ -124,7 +126,7 @@ pub fn Season.pass_week(edit self) {
   claim @weeks_done == old @weeks_done + 1 and @broods.size == (old @broods).size
 
   // The water, the floods and the predators follow the week's sky, whatever has been laid.
-  claim @marsh.differs_only_in_algae((old @marsh).after(@weather.weeks[old @weeks_done].sky))
+  claim @marsh == (old @marsh).after(@weather.weeks[old @weeks_done].sky)
 
   // A brood loses tadpoles to fish or larvae only if its own pool has them.
   claim every at, was in old @broods {
@@ -148,8 +150,9 @@ pub fn Season.pass_week(edit self) {
   }
 
   @marsh.pass_week(@weather.weeks[@weeks_done].sky)
+  @algae.grow(@marsh)
   @weeks_done += 1
-  feed_pools(edit @broods, edit @marsh, edit @luck)
+  feed_pools(edit @broods, @marsh, edit @algae, edit @luck)
 
   weeks_left = season_weeks - @weeks_done
   spec fed = @broods
