@@ -47,8 +47,8 @@ ends with this report:
 The proofs stop at the game's state. Reading orders, and all that's printed, are only tested.
 
 - **Eggs.** Every egg that a season gives is in hand, in a nest, a tadpole, a frog, or lost to a
-  named cause, and the ledger's figures add up to them all. When the season ends, each is a frog or
-  lost. That a loss to drying, floods or hunger gets the right name is only tested.
+  named cause, and the ledger counts each under that heading. When the season ends, each is a frog
+  or lost. That a loss to drying, floods or hunger gets the right name is only tested.
 - **Frogs.** No frog weighs less than 200 mg, and no tadpole's weight is rounded up as it becomes
   one.
 - **Fish.** In every step of a game, fish appear in a pool only if a flooded channel joins it to

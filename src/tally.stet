@@ -32,6 +32,9 @@ pub spec fn Tally.accounted_for(self) -> Int { @eggs + @tadpoles + @frogs + @los
 
 pub fn Tally.add(edit self, other: Tally) {
   claim @accounted_for() == (old self).accounted_for() + other.accounted_for()
+  claim every cause: Cause {
+    @lost.to(cause) == (old @lost).to(cause) + other.lost.to(cause)
+  }
 
   @eggs += other.eggs
   @tadpoles += other.tadpoles
