@@ -48,7 +48,12 @@ The proofs stop at the game's state. Reading orders, and all that's printed, are
 
 - **Eggs.** Every egg that a season gives is in hand, in a nest, a tadpole, a frog, or lost to a
   named cause, and the ledger counts each under that heading. When the season ends, each is a frog
-  or lost. That a loss to drying, floods or hunger gets the right name is only tested.
+  or lost.
+- **Causes.** In any week, a brood loses tadpoles to fish or larvae only if its own pool has them,
+  once that week's flood has passed. A dry pool strands all of its tadpoles, and no other pool
+  strands any or dries a nest. A flood takes half of each nest in the pools that it joins, rounded
+  down, and no others. Only the last week loses any to the dry season. That tadpoles starve only
+  when algae is short, and how long foam lasts, are only tested.
 - **Frogs.** No frog weighs less than 200 mg, and no tadpole's weight is rounded up as it becomes
   one.
 - **Fish.** In every step of a game, fish appear in a pool only if a flooded channel joins it to
@@ -59,8 +64,6 @@ The proofs stop at the game's state. Reading orders, and all that's printed, are
   new brood in the pool that was chosen.
 - **Next year.** A new season has just the eggs of the last one's frogs: one for each frog, and one
   more for each 150 mg that it weighed over 200. So a bigger frog is never good for fewer.
-- **Predators.** Over a whole week, a brood loses tadpoles to fish or larvae only if its own pool
-  has them, once that week's flood has passed.
 - **Cannibals.** A tadpole swallows only one of at most a third of its weight at that moment. It
   can fatten as it hunts, but none is swallowed unless its pool had one of twice its weight before
   the hunt.

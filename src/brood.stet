@@ -68,6 +68,7 @@ pub fn Brood.settle(edit self, fates: [Fate]) {
 // Says whether this is the brood that `was` becomes when its tadpoles meet these fates.
 pub spec fn Brood.has_met(self, was: Brood, fates: [Fate]) -> Bool {
   @site == was.site
+    and @eggs == was.eggs
     and @frogs_mg == was.frogs_mg
     and @tadpoles == fates.filter_map(each => survivor(each))
     and every cause: Cause {

@@ -39,6 +39,7 @@ pub spec fn was_fed(before: [Brood], after: [Brood], at: Int, marsh: Marsh) -> B
   (was, now) = (before[at], after[at])
   now.site == was.site
     and (now == was or not marsh.pool(now.site).is_dry())
+    and now.eggs == was.eggs
     and now.frogs_mg == was.frogs_mg
     and (every cause: Cause {
       if now.lost.to(cause) != was.lost.to(cause) {

@@ -1,3 +1,6 @@
+import ./marsh { Site }
+import ./tadpole { hatchling }
+
 type Weight = Int where 15 <= it <= 600
 
 fn of_weight(weight_mg: Size) -> Tadpole { Tadpole { weight_mg, vigor: 100 } }
@@ -34,6 +37,13 @@ test "tadpoles never eat more than there is, or gain more than they eat" (
   }
 
   expect 0 <= gained_mg <= grazing.eaten_mg <= algae_mg
+}
+
+test "no tadpole starves in a pool that has algae enough" (weight_mg: Weight, seed: Int) {
+  var luck = random.new(seed)
+  crowd = List.filled_by(40, _ => Tadpole { ..hatchling(edit luck), weight_mg })
+  grazing = graze(crowd, 40 * 1000, each(Site.all).warmth, edit luck)
+  expect not grazing.is_short and grazing.fates.all(fate => fate is :lives(_))
 }
 
 test "warm water makes a tadpole grow faster" {

@@ -142,6 +142,13 @@ pub fn Marsh.joined_to(self, site: Site) -> List<Place> {
   channels.filter_map(channel => if @is_open(channel) { channel.far_end(site) } else { none })
 }
 
+// Says whether one of the pool's channels is open.
+pub spec fn Marsh.is_flooded(self, site: Site) -> Bool {
+  any channel in channels {
+    @is_open(channel) and (channel.upper == site or channel.lower == :pool(site))
+  }
+}
+
 fn Channel.far_end(self, site: Site) -> Place? {
   if @upper == site { @lower } else if @lower == :pool(site) { :pool(@upper) } else { none }
 }

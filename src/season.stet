@@ -27,7 +27,7 @@ pub type Season {
   // When the season is over, every egg has become a frog or been lost.
   claim if @weeks_done >= last_laying_week { @eggs_in_hand == 0 }
   claim if @weeks_done == season_weeks {
-    every brood in @broods { not brood.is_in_water() }
+    every brood in @broods { brood.eggs == 0 and brood.tadpoles.is_empty() }
   }
   claim every method {
     @eggs_given == old @eggs_given and @eggs_in_hand <= old @eggs_in_hand
@@ -144,12 +144,12 @@ pub fn Season.pass_week(edit self) {
   // The water, the floods and the predators follow the week's sky, whatever has been laid.
   claim @marsh == (old @marsh).after(@weather.weeks[old @weeks_done].sky)
 
-  // A brood loses tadpoles to fish or larvae only if its own pool has them.
+  // A brood stays in its pool, and each of its losses is named for something that happened there.
   claim every at, was in old @broods {
-    (now, pool) = (@broods[at], @marsh.pool(was.site))
-    now.site == was.site
-      and (now.lost.to(:fish) == was.lost.to(:fish) or pool.fish > 0)
-      and (now.lost.to(:larvae) == was.lost.to(:larvae) or pool.larvae > 0)
+    @broods[at].site == was.site and every cause: Cause {
+      count = @broods[at].lost.to(cause) - was.lost.to(cause)
+      may_lose(was, count, cause, @marsh, @weeks_done == season_weeks)
+    }
   }
 
   // It loses any to cannibals only if its pool had a tadpole of three times the weight of one of
@@ -173,7 +173,7 @@ pub fn Season.pass_week(edit self) {
   weeks_left = season_weeks - @weeks_done
   spec fed = @broods
   for done, edit brood in @broods {
-    invariant every at in 0..done { none_was_eaten(fed[at], @broods[at]) }
+    invariant every at in 0..done { was_weathered(fed[at], @broods[at], @marsh, weeks_left == 0) }
     invariant every at in 0..done {
       if not @marsh.pool(fed[at].site).is_dry() {
         every tadpole in fed[at].tadpoles {
@@ -195,6 +195,21 @@ pub fn Season.pass_week(edit self) {
   }
 }
 
+// Says whether a brood can lose this many to the cause, in a week that leaves the marsh like this.
+spec fn may_lose(was: Brood, count: Int, cause: Cause, marsh: Marsh, is_last_week: Bool) -> Bool {
+  pool = marsh.pool(was.site)
+  count >= 0 and match cause {
+    :never_laid => count == 0
+    :nest_dried => count == 0 or (pool.depth_mm == 0 and count == was.eggs)
+    :washed_away => count == if marsh.is_flooded(was.site) { was.eggs / 2 } else { 0 }
+    :starved | :cannibals => count == 0 or pool.depth_mm > 0
+    :larvae => count == 0 or pool.larvae > 0
+    :fish => count == 0 or pool.fish > 0
+    :stranded => count == if pool.depth_mm == 0 { was.tadpoles.size } else { 0 }
+    :dry_season => count == 0 or is_last_week
+  }
+}
+
 // Says whether the brood ended the week with a tadpole or a new frog of this weight, or else lost
 // one that may have been as heavy, since the weights of the dead aren't kept.
 spec fn may_have_reached(was: Brood, now: Brood, weight_mg: Int) -> Bool {
@@ -205,16 +220,20 @@ spec fn may_have_reached(was: Brood, now: Brood, weight_mg: Int) -> Bool {
     or now.lost.to(:dry_season) > was.lost.to(:dry_season)
 }
 
-// Says whether the brood is in the same pool, and no more of it has been eaten.
-spec fn none_was_eaten(was: Brood, now: Brood) -> Bool {
-  now.site == was.site
-    and (every cause in [Cause.cannibals, :larvae, :fish] {
-      now.lost.to(cause) == was.lost.to(cause)
-    })
+// Says whether the brood is in the same pool, and has lost only what the weather took.
+spec fn was_weathered(was: Brood, now: Brood, marsh: Marsh, is_last_week: Bool) -> Bool {
+  now.site == was.site and every cause: Cause {
+    count = now.lost.to(cause) - was.lost.to(cause)
+    if cause is :starved | :cannibals | :larvae | :fish {
+      count == 0
+    } else {
+      may_lose(was, count, cause, marsh, is_last_week)
+    }
+  }
 }
 
 fn end_week(edit brood: Brood, marsh: Marsh, weeks_left: Int, edit luck: random.Rng) {
-  claim none_was_eaten(old brood, brood)
+  claim was_weathered(old brood, brood, marsh, weeks_left == 0)
   claim if not marsh.pool(brood.site).is_dry() {
     every tadpole in (old brood).tadpoles { may_have_reached(old brood, brood, tadpole.weight_mg) }
   }
