@@ -55,7 +55,7 @@ The proofs stop at the game's state. Reading orders, and all that's printed, are
   down, and no others. Only the last week loses any to the dry season. That tadpoles starve only
   when algae is short, and how long foam lasts, are only tested.
 - **Frogs.** No frog weighs less than 200 mg, and no tadpole's weight is rounded up as it becomes
-  one.
+  one. No tadpole of 200 mg or more is stranded, or lost to the dry season.
 - **Fish.** In every step of a game, fish appear in a pool only if a flooded channel joins it to
   the creek, or to a pool that already had fish. None spread between seasons, and a dry pool has no
   fish or larvae. The proof takes the list of channels as given.

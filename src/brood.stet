@@ -121,6 +121,9 @@ pub fn Brood.pass_dry_week(edit self) {
 }
 
 pub fn Brood.end_season(edit self) {
+  // The dry season takes no tadpole that was big enough to be a frog.
+  proved require every tadpole in @tadpoles { tadpole.weight_mg < 200 }
+
   claim not @is_in_water()
 
   @lost.add(:dry_season, @eggs + @tadpoles.size)

@@ -173,6 +173,11 @@ pub fn Marsh.pass_dry_season(edit self) {
 }
 
 pub fn Marsh.pass_week(edit self, sky: Sky) {
+  // A pool dries only if it was down to its last week of water.
+  claim every site: Site {
+    if (old self).pool(site).depth_mm > site.loss_mm { @pool(site).depth_mm > 0 }
+  }
+
   @soak_mm = @soak_mm / 2 + sky.rain_mm
   for site in Site.all { @pools[Int(site)] = after_week(@pool(site), site, sky) }
 

@@ -29,6 +29,9 @@ pub type Season {
   claim if @weeks_done == season_weeks {
     every brood in @broods { brood.eggs == 0 and brood.tadpoles.is_empty() }
   }
+
+  // No tadpole that could be a frog is left in a pool that one rainless week would dry.
+  claim every brood in @broods { is_ready_to_dry(brood, @marsh) }
   claim every method {
     @eggs_given == old @eggs_given and @eggs_in_hand <= old @eggs_in_hand
   }
@@ -38,6 +41,11 @@ pub type Season {
 
   // Fish reach a new pool only through connected water.
   claim every method { fish_came_by_water(old @marsh, @marsh) }
+
+spec fn is_ready_to_dry(brood: Brood, marsh: Marsh) -> Bool {
+  marsh.pool(brood.site).depth_mm > brood.site.loss_mm
+    or every tadpole in brood.tadpoles { tadpole.weight_mg < 200 }
+}
 
 pub fn Season.new(
   take weather: Weather,
@@ -152,6 +160,13 @@ pub fn Season.pass_week(edit self) {
     }
   }
 
+  // None that's stranded was big enough to be a frog.
+  claim every at, was in old @broods {
+    if @broods[at].lost.to(:stranded) > was.lost.to(:stranded) {
+      every tadpole in was.tadpoles { tadpole.weight_mg < 200 }
+    }
+  }
+
   // It loses any to cannibals only if its pool had a tadpole of three times the weight of one of
   // its own.
   claim every at, was in old @broods {
@@ -182,6 +197,7 @@ pub fn Season.pass_week(edit self) {
       }
     }
 
+    invariant every at in 0..done { is_ready_to_dry(@broods[at], @marsh) }
     invariant if weeks_left == 0 {
       every at in 0..done { not @broods[at].is_in_water() }
     }
@@ -217,7 +233,7 @@ spec fn may_have_reached(was: Brood, now: Brood, weight_mg: Int) -> Bool {
     or (any at in was.frogs_mg.size..now.frogs_mg.size { now.frogs_mg[at] >= weight_mg })
     or now.lost.to(:fish) > was.lost.to(:fish)
     or now.lost.to(:larvae) > was.lost.to(:larvae)
-    or now.lost.to(:dry_season) > was.lost.to(:dry_season)
+    or (now.lost.to(:dry_season) > was.lost.to(:dry_season) and weight_mg < 200)
 }
 
 // Says whether the brood is in the same pool, and has lost only what the weather took.
@@ -234,6 +250,7 @@ spec fn was_weathered(was: Brood, now: Brood, marsh: Marsh, is_last_week: Bool) 
 
 fn end_week(edit brood: Brood, marsh: Marsh, weeks_left: Int, edit luck: random.Rng) {
   claim was_weathered(old brood, brood, marsh, weeks_left == 0)
+  claim is_ready_to_dry(brood, marsh)
   claim if not marsh.pool(brood.site).is_dry() {
     every tadpole in (old brood).tadpoles { may_have_reached(old brood, brood, tadpole.weight_mg) }
   }

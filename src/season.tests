@@ -1,4 +1,5 @@
 import ./helpers { pass_weeks, season_with }
+import ./tadpole { Fate, Tadpole }
 
 test "only the clutches in hand can be laid, and the last may be a small one" {
   var season = season_with([:rain], eggs: 90)
@@ -88,6 +89,23 @@ test "a shrinking pool hurries its tadpoles out undersized" {
   frogs = frogs_from(:claypan, 1, [:rain, :dry])
   expect frogs.size > 30 and frogs.all(weight => 200 <= weight < 500)
   expect frogs.any(weight => weight < 350)
+}
+
+// Returns which of six tadpoles leave the pool as it is when a game opens.
+fn leavers(site: Site, weeks_left: Int) -> List<Size> {
+  var brood = Brood(site, 6), luck = random.new(1)
+  brood.hatch(edit luck)
+  weights_mg: List<Size> = [199, 200, 349, 350, 499, 500]
+  brood.settle(weights_mg.map(weight_mg => Fate.lives(Tadpole { weight_mg, vigor: 100 })))
+  end_week(edit brood, Marsh(), weeks_left, edit luck)
+  brood.frogs_mg
+}
+
+test "the season's last two weeks hurry tadpoles out of a pool that has water to spare" {
+  site = each(Site.all)
+  expect leavers(site, 2) == [500]
+  expect leavers(site, 1) == [350, 499, 500]
+  expect leavers(site, 0) == [200, 349, 350, 499, 500]
 }
 
 test "a pool that dries too fast makes no frogs at all" {
