@@ -56,6 +56,8 @@ The proofs stop at the game's state. Reading orders, and all that's printed, are
   when algae is short, and how long foam lasts, are only tested.
 - **Frogs.** No frog weighs less than 200 mg, and no tadpole's weight is rounded up as it becomes
   one. No tadpole of 200 mg or more is stranded, or lost to the dry season.
+- **Algae.** A pool's tadpoles never eat more than it has, and grazing adds no more to their total
+  weight than they ate.
 - **Fish.** In every step of a game, fish appear in a pool only if a flooded channel joins it to
   the creek, or to a pool that already had fish. None spread between seasons, and a dry pool has no
   fish or larvae. The proof takes the list of channels as given.
@@ -94,5 +96,5 @@ The proofs stop at the game's state. Reading orders, and all that's printed, are
 - The balance. In src/balance.tests, laying in one pool never wins, dealing the clutches around
   blindly sometimes does, and choosing with care usually does.
 
-Indexes and arithmetic that aren't proved safe are checked at run time, as is the rule that
-tadpoles can't eat more algae than their pool has. The proofs don't rule out such a check failing.
+Indexes and arithmetic that aren't proved safe are checked at run time. The proofs don't rule out
+such a check failing.

@@ -31,7 +31,7 @@ pub fn Algae.grow(edit self, marsh: Marsh) {
 }
 
 pub fn Algae.remove(edit self, site: Site, eaten_mg: Size) {
-  require eaten_mg <= @mg_in(site)
+  proved require eaten_mg <= @mg_in(site)
 
   @pools_mg[Int(site)] -= eaten_mg
 }
