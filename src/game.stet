@@ -102,7 +102,14 @@ pub fn Game.lay(edit self, site: Site, clutches: Int) {
   @season.lay(site, clutches)
 }
 
-pub fn Game.pass_week(edit self) { @season.pass_week() }
+pub fn Game.pass_week(edit self) {
+  // It's the same season a week later, so no eggs come back into hand.
+  claim @season.weeks_done == (old @season).weeks_done + 1
+  claim @season.eggs_given == (old @season).eggs_given
+  claim @season.eggs_in_hand <= (old @season).eggs_in_hand
+
+  @season.pass_week()
+}
 
 pub fn Game.start_next_year(edit self) {
   require @season.is_over() and not @is_over()

@@ -149,6 +149,9 @@ pub fn Season.pass_week(edit self) {
 
   claim @weeks_done == old @weeks_done + 1 and @broods.size == (old @broods).size
 
+  // Eggs stay in hand until the last week for laying has passed.
+  claim if @weeks_done < last_laying_week { @eggs_in_hand == old @eggs_in_hand }
+
   // The water, the floods and the predators follow the week's sky, whatever has been laid.
   claim @marsh == (old @marsh).after(@weather.weeks[old @weeks_done].sky)
 

@@ -33,6 +33,11 @@ pub fn Session.answer(edit self, line: Str) -> List<Text> uses nothing {
     if (old self).is_idle(order) { identical(self, old self) }
   }
 
+  // Any other order to lay is carried out as it was given.
+  claim every command.parse returned order {
+    if not (old self).is_idle(order) { @has_obeyed_lay(old self, order) }
+  }
+
   order = command.parse(line) catch mistake { return ["{mistake.message}"] }
   lines = @obey(order)
   @with_prompt(lines)
@@ -47,13 +52,30 @@ spec fn Session.is_idle(self, order: Command) -> Bool {
   }
 }
 
+// Says whether an order to lay has made one more brood, of its clutches and in its pool, and let no
+// time pass.
+spec fn Session.has_obeyed_lay(self, was: Session, order: Command) -> Bool {
+  :lay(site, clutches) = order else return true
+  (before, now) = (was.game.season, @game.season)
+  brood = now.broods.last() else return false
+  brood.site == site
+    and brood.eggs == min(clutches * 40, before.eggs_in_hand)
+    and now.eggs_in_hand == before.eggs_in_hand - brood.eggs
+    and now.broods[..now.broods.size - 1] == before.broods
+    and now.weeks_done == before.weeks_done
+}
+
 fn Session.with_prompt(self, take lines: List<Text>) -> List<Text> {
   if not @is_over() { lines.append(["", report.prompt(@game.season)]) }
   lines
 }
 
 fn Session.obey(edit self, order: Command) -> List<Text> {
-  claim if (old self).is_idle(order) { identical(self, old self) }
+  claim if (old self).is_idle(order) {
+    identical(self, old self)
+  } else {
+    @has_obeyed_lay(old self, order)
+  }
 
   match order {
     :lay(site, clutches) => @lay(site, clutches)
