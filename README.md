@@ -71,8 +71,9 @@ The proofs stop at the game's state. Reading orders, and all that's printed, are
   the hunt.
 - **Cannibals, over a whole week.** If a brood loses any to them, its pool ends the week with a
   tadpole or a new frog of three times what one of that brood weighed as the week began. The dead
-  aren't weighed, so this leaves out a week in which fish, larvae or the dry season took a tadpole
-  from that pool. The rule above still holds then.
+  aren't weighed, so this leaves out a week in which fish or larvae took a tadpole from that pool,
+  or the dry season took one that could have been the eater. It also doesn't limit how many are lost.
+  The rule above is still proved of the hunt then, but the whole week is only tested.
 - **Weather.** Each year's outlook, skies and forecasts depend only on the seed and the year. The
   water, floods and predators follow from the skies, in each week and across the dry season,
   whatever has been laid. The code that answers orders can't read a clock or any chance but the

@@ -1,5 +1,5 @@
 import random
-import ./marsh { Marsh }
+import ./marsh { Marsh, Site }
 import ./season { Season }
 import ./weather { Sky, Weather, Week, season_weeks }
 
@@ -15,4 +15,22 @@ pub fn season_with(skies: [Sky], eggs: Size = 240, seed: Int = 1) -> Season {
 
 pub fn pass_weeks(edit season: Season, weeks: Int) {
   for _ in 0..weeks { season.pass_week() }
+}
+
+// Returns each week of a busy season, as it was before and after. Up to 35 clutches are laid, at
+// random, in the seed's weather.
+pub fn busy_weeks(seed: Int) -> List<(Season, Season)> {
+  var season = Season(weather.for_year(seed, 2), random.new(seed), Marsh(), 1400)
+  var choices = random.new(-seed), weeks = List<(Season, Season)>()
+  while not season.is_over() {
+    for _ in 0..min(choices.below(9), season.clutches_in_hand()) {
+      season.lay(Site.all[choices.below(Site.all.size)], 1)
+    }
+
+    before = copy season
+    season.pass_week()
+    weeks.push((before, copy season))
+  }
+
+  weeks
 }
