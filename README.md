@@ -91,6 +91,7 @@ The proofs stop at the game's state. Reading orders, and all that's printed, are
 - Reading orders, and all that's printed. test/run.sh plays whole games through the built program,
   and checks the printed ledgers and frog weights. src/floods.tests checks, in 40 games, that each
   arrival of fish is printed, with a flood that joins that pool to the creek or to one with fish.
+  src/report.tests reads each brood's and each pool's figures back from 20 seasons of reports.
 - The `map` and `rules` pages. The drawing is compared with the real channels, and each figure in
   the rules is measured in the game. The pools' descriptions are checked only where they name a
   flood or say that fish can't come.

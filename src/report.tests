@@ -1,5 +1,5 @@
 import random
-import ./helpers { pass_weeks, season_with }
+import ./helpers { busy_weeks, pass_weeks, season_with }
 import ./tadpole { Tadpole }
 
 test "a flood's report says what it joined, and where fish are new" {
@@ -89,4 +89,64 @@ test "undersized frogs are said to hurry, and a long list of losses starts a new
     "  #4: None left in the water. 1 frog of 210 mg hurried out!",
     "      Lost: 1 starved, 1 eaten by dragonfly larvae.",
   ]
+}
+
+// Returns the number just before these words, or 0 if they aren't there.
+fn figure(text: Str, words: Str) -> Int {
+  (start, some(_)) = text.cut_text(" {words}") else return 0
+  start.words().last()?.to_int() else panic("a number comes before its words")
+}
+
+// What a report says of one brood, and the pool that it's listed under.
+data Entry { pool: Text, number: Int, news: Text }
+
+fn entries_in(lines: [Text]) -> List<Entry> {
+  var entries = List<Entry>(), pool = ""
+  for line in lines {
+    if line.strip_prefix("  #")?.cut(':') is some((digits, some(news))) {
+      entries.push(Entry { pool, number: digits.to_int() else panic("a brood has a number"), news })
+    } else if line.starts_with(" ") {
+      entries[entries.size - 1].news.add(" {line.trim()}")
+    } else {
+      pool = line.cut(' ').0
+    }
+  }
+
+  entries
+}
+
+test "a week's report follows each brood that was in the water, and accounts for all of it" {
+  for (before, after) in busy_weeks(each(0..20)) {
+    entries = entries_in(week(before, after))
+    for at, was in before.broods {
+      own = entries.filter(entry => entry.number == at + 1)
+      expect own.size == if was.is_in_water() { 1 } else { 0 }
+      entry = own.first() else continue
+      expect entry.pool == was.site.title
+
+      now = after.broods[at]
+      (news, losses) = entry.news.cut_text("Lost:")
+      expect figure(news, "egg") == now.eggs and figure(news, "tadpole") == now.tadpoles.size
+      expect figure(news, "frog") == now.frogs_mg.size - was.frogs_mg.size
+      for cause in Cause.all {
+        expect was.lost.to(cause) + figure(losses else "", cause.words) == now.lost.to(cause)
+      }
+    }
+  }
+}
+
+test "each pool's row gives its water, its algae and its predators" {
+  for (before, after) in busy_weeks(each(0..20)) {
+    lines = week(before, after)
+    for site in Site.all {
+      pool = after.marsh.pool(site)
+      shown = lines.first_where(line => line.starts_with(site.title) and line.contains("["))
+        else panic("every pool has a row")
+      expect shown.ends_with("dry") == pool.is_dry()
+      expect 0 <= 10 * figure(shown, "cm") - pool.depth_mm < 10
+      expect figure(shown, "week") == after.marsh.weeks_of_water(site)
+      expect pool.is_dry() or shown.contains(" {prose.grams(after.algae.mg_in(site))}")
+      expect figure(shown, "larva") == pool.larvae and figure(shown, "fish") == pool.fish
+    }
+  }
 }

@@ -21,3 +21,38 @@ test "each ending has its own verdict" {
   expect verdict(:out_of_years, 7).contains("short of the 40 clutches")
   expect verdict(:died_out, 2).ends_with("The marsh is silent.")
 }
+
+// Deals the clutches around five pools, and plays the season out.
+fn play_season(edit game: Game) {
+  for at in 0..game.season.clutches_in_hand() { game.lay(Site.all[1 + at % 5], 1) }
+  while not game.season.is_over() { game.pass_week() }
+}
+
+test "a year's opening names just the pools that have fish" {
+  var game = Game(each(0..10), 4)
+  while not game.is_over() {
+    if game.season.is_over() { game.start_next_year() }
+    news = year_opening(game).join(" ")
+    expect Site.all.all(
+      site => news.contains(site.title) == (game.season.marsh.pool(site).fish > 0)
+    )
+    play_season(edit game)
+  }
+}
+
+test "the history gives each year's eggs and frogs, and the clutches that the next began with" {
+  var game = Game(each(0..10), 7), expected = List<Text>()
+  for year in 1..=3 {
+    eggs = game.season.eggs_in_hand
+    play_season(edit game)
+    frogs = game.season.broods.sum(brood => brood.frogs_mg.size)
+    row = "{year}, {game.season.outlook().words} {eggs} {frogs}"
+    if game.is_over() { break }
+    game.start_next_year()
+    expected.push("{row} {game.season.clutches_in_hand()}")
+    rows = history(game.results())[1].lines()[1..].map(line => line.words().list().join(" "))
+    expect rows == expected
+  }
+
+  expect not expected.is_empty()
+}
