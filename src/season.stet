@@ -170,8 +170,8 @@ pub fn Season.pass_week(edit self) {
     }
   }
 
-  // It loses any to cannibals only if its pool had a tadpole of three times the weight of one of
-  // its own.
+  // A brood loses any to cannibals only if its pool had a tadpole of three times the weight of one
+  // of its own.
   claim every at, was in old @broods {
     if @broods[at].lost.to(:cannibals) != was.lost.to(:cannibals) {
       any small in was.tadpoles {
@@ -262,6 +262,9 @@ fn end_week(edit brood: Brood, marsh: Marsh, weeks_left: Int, edit luck: random.
   claim if weeks_left == 0 { not brood.is_in_water() }
 
   site = brood.site
+
+  // The claims look for an open channel, where the code lists the places that one leads to.
+  prove marsh.is_flooded(site) == not marsh.joined_to(site).is_empty()
   if marsh.pool(site).is_dry() {
     brood.pass_dry_week()
   } else {
