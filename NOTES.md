@@ -28,7 +28,8 @@ Beyond those:
 - The first year has ordinary rains. Each three after it have one poor, one ordinary and one very
   heavy season, in some order. The rains tail off after week 10.
 - A forecast is right seven times in ten, and otherwise one step too wet or too dry.
-- Floods come from rain on ground that's already wet. They move fish and larvae, never tadpoles.
+- Floods come from rain on ground that's already wet. They bring fish and larvae into a pool, and
+  the pool that those came from has no fewer. They never move tadpoles.
 - A week goes in this order: rain and floods, grazing, cannibals, larvae, fish, hatching, and leaving
   the water. So a hatchling is safe in the week that it hatches.
 - The map gives the algae that a full pool grows. A nearly empty one grows half as much, uneaten

@@ -57,7 +57,7 @@ The proofs stop at the game's state. Reading orders, and all that's printed, are
 - **Frogs.** No frog weighs less than 200 mg, and no tadpole's weight is rounded up as it becomes
   one. No tadpole of 200 mg or more is stranded, or lost to the dry season.
 - **Algae.** A pool's tadpoles never eat more than it has, and grazing adds no more to their total
-  weight than they ate.
+  weight than they ate. That it's all taken from the pool is only tested.
 - **Fish.** In every step of a game, fish appear in a pool only if a flooded channel joins it to
   the creek, or to a pool that already had fish. None spread between seasons, and a dry pool has no
   fish or larvae. The proof takes the list of channels as given.
@@ -72,8 +72,8 @@ The proofs stop at the game's state. Reading orders, and all that's printed, are
 - **Cannibals, over a whole week.** If a brood loses any to them, its pool ends the week with a
   tadpole or a new frog of three times what one of that brood weighed as the week began. The dead
   aren't weighed, so this leaves out a week in which fish or larvae took a tadpole from that pool,
-  or the dry season took one that could have been the eater. It also doesn't limit how many are lost.
-  The rule above is still proved of the hunt then, but the whole week is only tested.
+  or the dry season took one that could have been the eater. It also doesn't limit how many are
+  lost. The rule above is still proved of the hunt then, but the whole week is only tested.
 - **Weather.** Each year's outlook, skies and forecasts depend only on the seed and the year. The
   water, floods and predators follow from the skies, in each week and across the dry season,
   whatever has been laid. The code that answers orders can't read a clock or any chance but the
@@ -86,15 +86,15 @@ The proofs stop at the game's state. Reading orders, and all that's printed, are
   repeats a game of several years.
 - That the tadpoles' luck and the weather draw different numbers. It's proved only that
   src/streams.stet gives each use a different stream.
-- How pools fill and dry, when floods come, and how larvae collect.
+- How pools fill and dry, how algae grows, when floods come, and how larvae collect.
 - Nests, growth, starvation, hurrying, and how many tadpoles the predators take.
 - Reading orders, and all that's printed. test/run.sh plays whole games through the built program,
   and checks the printed ledgers and frog weights. src/floods.tests checks, in 40 games, that each
   arrival of fish is printed, with a flood that joins that pool to the creek or to one with fish.
   src/report.tests reads each brood's and each pool's figures back from 20 seasons of reports.
 - The `map` and `rules` pages. The drawing is compared with the real channels, and each figure in
-  the rules is measured in the game. The pools' descriptions are checked only where they name a
-  flood or say that fish can't come.
+  the rules is measured in the game. The rules have to warn of every cause of loss. The pools'
+  descriptions are checked only where they name a flood or say that fish can't come.
 - The balance. In src/balance.tests, laying in one pool never wins, dealing the clutches around
   blindly sometimes does, and choosing with care usually does.
 
