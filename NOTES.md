@@ -9,8 +9,6 @@
   clutch that's still in hand then are lost to a cause of their own, "never laid".
 - It doesn't say where the first fish come from. They live in a creek that never dries, and in which
   no nest can be laid.
-- It doesn't say whether tadpoles can wait out the dry season. Any that are under 200 mg when the
-  season ends are lost, even in a pool that never dries. The alternative is to let those live on.
 
 ## Rules that must always hold
 1. Every egg is accounted for: it's living, or lost to a named cause.
@@ -21,6 +19,9 @@
 6. A tadpole is eaten only by something that's in its pool, and by another tadpole only if that one
    is much bigger.
 7. The same seed and the same orders give the same game, and my orders never change the weather.
+8. Water and predators follow from the skies and my jobs, and never from what I lay.
+9. No fish or larva crosses a dammed channel, and no nest loses eggs by it.
+10. I never get more than two jobs in a season, and a refused or mistaken one changes nothing.
 
 ## Other rules
 The game's `rules` and `map` pages, in src/guide.stet, give the rules of the marsh and their figures.
@@ -36,11 +37,25 @@ Beyond those:
   algae builds up to two weeks' growth, and a dry pool loses it all. A season opens with one week's.
 - A cannibal gains half of its meal's weight at once, so its next meal can be bigger.
 - The tadpoles' luck comes from the seed too, but is drawn apart from the weather.
-- The dry season is 14 rainless weeks. A pool that outlasts it keeps its predators.
+- The dry season is 14 rainless weeks. A pool that outlasts it keeps its predators, but tadpoles
+  under 200 mg are lost when the season ends, even there.
 - The first year starts with fish and larvae in Oxbow.
 - Eggs that don't fill a clutch make a small last one, which counts toward the goal.
 - Each `lay` order makes one brood. A nest may be laid in a dry pool, with a warning.
 - `next WEEKS` stops early at the last chance to lay, and at the end of a season.
 - Once no eggs or tadpoles are left, the rest of the season passes with only its floods reported.
-- Orders ignore case, and any start of a pool's name will do. A mistaken order, or one that
-  only shows something, changes nothing.
+- Orders ignore case, and any start of a pool's name will do. In `dam`, so will a start of `creek`
+  from `cr`, since `c` is Claypan. A mistaken order, or one that only shows something, changes
+  nothing, and no forecast follows a mistake.
+- A job is refused if none is left or the season is over, and otherwise if the pool is at its brim
+  or the channel's dam will still stand in the coming week. The usual prompt follows.
+- Dug water is ordinary water. A dry pool that's dug starts with no algae or predators, and digging
+  never raises a flood.
+- A dam can be built on a wet or a dry channel, and ends with the season at the latest. The pool's
+  other channels act as usual, and predators that are already in it stay.
+- The opening report, and those of weeks 1 to 15, end with the jobs left and the dams that will
+  stand in the coming week. Dams are always listed in the order that floods list channels.
+- A flood's list of joins leaves out dammed channels, and isn't printed if none is left. After any
+  news of fish, each dam that kept a channel closed is said to hold, even in a week that slips by.
+- After a job, `look` shows the pools, jobs and dams as they now are, and the past week's news as it
+  happened. The forecast and its flood warning ignore dams.
