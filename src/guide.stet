@@ -47,7 +47,7 @@ table character(site: Site) -> Str {
   :wallow    => "Left by buffalo. It can sit out a short dry spell."
   :sedge     => "Cool and steady. Only a high flood lets Oxbow in."
   :lily      => "Cold and lasting, one small flood away from Oxbow."
-  :oxbow     => "Cold, rich and full of mouths, unless a drought has dried it."
+  :oxbow     => "Cold, rich and full of mouths, but some dry seasons empty it."
 }
 
 pub fn map() -> List<Text> {

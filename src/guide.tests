@@ -1,4 +1,5 @@
-import ./marsh { Flood, Place, channels }
+import ./marsh { Flood, Marsh, Place, channels }
+import ./weather
 
 test "every page fits an 80-column screen" {
   page = each(introduction(Int.min_value(), 100), "{help}", map().join("\n"), rules())
@@ -76,4 +77,17 @@ test "what the map says of the way to each pool is true of the channels" {
 
   expect character(:lily).contains("one small flood away from Oxbow")
   expect flood_from_oxbow(:lily) == :low
+}
+
+// Says whether Oxbow's fish die in the dry season after this seed's first, ordinary rains.
+fn empties_oxbow(seed: Int) -> Bool {
+  var marsh = Marsh()
+  for week in weather.for_year(seed, 1).weeks { marsh.pass_week(week.sky) }
+  marsh.pool(:oxbow).fish > 0 and marsh.after_dry_season().pool(:oxbow).fish == 0
+}
+
+test "the map says that Oxbow can dry, and doesn't blame it on a drought" {
+  expect 0 < List.filled_by(40, seed => empties_oxbow(seed)).count(is_empty => is_empty) < 20
+  expect character(:oxbow).contains("some dry seasons empty it")
+  expect not character(:oxbow).contains("drought")
 }
