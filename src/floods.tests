@@ -1,5 +1,5 @@
 // Audits the floods and fish that whole games print.
-import ./marsh { Marsh, Place, Site, channels }
+import ./marsh { Channel, Marsh, Place, Site }
 import ./session { Session }
 import ./weather
 
@@ -86,7 +86,7 @@ fn audit(reports: [Report]) {
 
     // The flood is high enough for each channel that it names, and neither end is dry.
     for join in report.joins() {
-      expect channels.any(channel => {
+      expect Channel.all.any(channel => {
         join == "{channel.upper.title} to {name(channel.lower)}"
           and (channel.flood == :low or report.prose.contains("A high flood"))
       })

@@ -1,4 +1,4 @@
-import ./marsh { Flood, Marsh, Place, channels }
+import ./marsh { Channel, Flood, Marsh, Place }
 import ./weather
 
 test "every page fits an 80-column screen" {
@@ -57,20 +57,24 @@ test "the map draws each pool and each channel once, and no others" {
   expect Site.all.all(site => picture.count(site.title) == 1)
 
   drawn = drawn_links(picture.lines())
-  expect drawn.size == channels.size
-  for channel in channels {
+  expect drawn.size == Channel.all.size
+  for channel in Channel.all {
     expect drawn.has(link(channel.upper.title, name(channel.lower), channel.flood))
   }
 }
 
 // Returns the flood that joins the pool directly to Oxbow, or none if none does.
 fn flood_from_oxbow(site: Site) -> Flood? {
-  channels.first_where(channel => channel.upper == site and channel.lower == :pool(:oxbow))?.flood
+  Channel.all.first_where(
+    channel => channel.upper == site and channel.lower == :pool(:oxbow)
+  )?.flood
 }
 
 test "what the map says of the way to each pool is true of the channels" {
   expect character(:hoofprint).contains("No fish can get here")
-  expect channels.all(channel => channel.upper != :hoofprint and channel.lower != :pool(:hoofprint))
+  expect Channel.all.all(
+    channel => channel.upper != :hoofprint and channel.lower != :pool(:hoofprint)
+  )
 
   expect character(:sedge).contains("Only a high flood lets Oxbow in")
   expect flood_from_oxbow(:sedge) == :high

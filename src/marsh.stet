@@ -28,16 +28,14 @@ pub table Flood | soak_mm: Int {
 }
 
 // A flood of this height or more joins the two places.
-pub data Channel { upper: Site, lower: Place, flood: Flood }
-
-pub const channels = [
-  Channel { upper: :oxbow, lower: :creek, flood: :low },
-  Channel { upper: :lily, lower: :pool(:oxbow), flood: :low },
-  Channel { upper: :wallow, lower: :pool(:lily), flood: :low },
-  Channel { upper: :rut, lower: :pool(:wallow), flood: :high },
-  Channel { upper: :sedge, lower: :pool(:oxbow), flood: :high },
-  Channel { upper: :claypan, lower: :pool(:sedge), flood: :low },
-]
+pub table Channel | upper: Site | lower: Place   | flood: Flood {
+  oxbow_creek     | :oxbow      | :creek         | :low
+  lily_oxbow      | :lily       | :pool(:oxbow)  | :low
+  wallow_lily     | :wallow     | :pool(:lily)   | :low
+  rut_wallow      | :rut        | :pool(:wallow) | :high
+  sedge_oxbow     | :sedge      | :pool(:oxbow)  | :high
+  claypan_sedge   | :claypan    | :pool(:sedge)  | :low
+}
 
 // This much rain falls before the first week of a season.
 const first_rains_mm = 110
@@ -66,7 +64,7 @@ pub type Marsh { pub readonly pools: [Pool; pool_count], soak_mm: Size = 0 }
 pub spec fn fish_came_by_water(was: Marsh, now: Marsh) -> Bool {
   every site: Site {
     if now.pools[Int(site)].fish > 0 and was.pools[Int(site)].fish == 0 {
-      any channel in channels { could_swim(was, now, channel, site) }
+      any channel: Channel { could_swim(was, now, channel, site) }
     }
   }
 }
@@ -139,12 +137,12 @@ fn Marsh.has_water(self, place: Place) -> Bool {
 
 // Returns the places that this week's flood joins directly to the site.
 pub fn Marsh.joined_to(self, site: Site) -> List<Place> {
-  channels.filter_map(channel => if @is_open(channel) { channel.far_end(site) } else { none })
+  Channel.all.filter_map(channel => if @is_open(channel) { channel.far_end(site) } else { none })
 }
 
 // Says whether one of the pool's channels is open.
 pub spec fn Marsh.is_flooded(self, site: Site) -> Bool {
-  any channel in channels {
+  any channel: Channel {
     @is_open(channel) and (channel.upper == site or channel.lower == :pool(site))
   }
 }
@@ -204,7 +202,7 @@ fn Marsh.after_flood(self, site: Site) -> Pool {
   claim result.depth_mm == @pool(site).depth_mm
   claim if @pool(site).is_dry() { result == @pool(site) }
   claim if result.fish > 0 and @pool(site).fish == 0 {
-    any channel in channels { could_swim(self, self, channel, site) }
+    any channel: Channel { could_swim(self, self, channel, site) }
   }
 
   var pool = @pool(site)

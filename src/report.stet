@@ -1,6 +1,6 @@
 // The weekly report on the pools.
 import ./brood { Brood }
-import ./marsh { Marsh, Place, Pool, Site, channels }
+import ./marsh { Channel, Marsh, Place, Pool, Site }
 import ./prose
 import ./season { Season, last_laying_week }
 import ./tadpole { full_frog_mg }
@@ -70,7 +70,7 @@ fn heading(season: Season) -> Text {
 }
 
 fn flood_news(before: Marsh, marsh: Marsh) -> List<Text> {
-  joins = channels
+  joins = Channel.all
     .filter(channel => marsh.is_open(channel))
     .map(channel => "{channel.upper.title} to {place_name(channel.lower)}")
   if joins.is_empty() { return [] }
