@@ -16,6 +16,7 @@ reads one order from each line, and ends with its input. Nothing is saved.
 | Order | What it does |
 |-|-|
 | `lay POOL [COUNT]` | Lays clutches in a pool. `l s 2` is short for `lay sedge 2` |
+| `dig POOL` | Uses a job to add 10 cm of water to a pool, up to its brim, even if it's dry |
 | `next [WEEKS]`, or an empty line | Lets weeks pass |
 | `look`, `ledger`, `history` | Show this week's pools, this year's eggs, and the years so far |
 | `map`, `rules`, `help` | Explain the pools, the rules and the orders |
@@ -40,6 +41,7 @@ ends with this report:
       #3: 77 tadpoles of 138-489 mg. 1 frog of 556 mg hopped out!
           Lost: 1 eaten by bigger tadpoles, 1 eaten by dragonfly larvae.
     Oxbow      [~~~~    ]  55 cm  11 weeks   28.0 g   13 larvae, 4 fish
+    Jobs left (dig or dam): 2
 
     Week 6 forecast: steady rain.
 

@@ -1,8 +1,10 @@
 // Reads the player's orders.
 import ./marsh { Site }
+import ./season { Job }
 
 pub type Command =
   | lay(Site, clutches: Count)
+  | work(Job)
   | next(weeks: Count)
   | look
   | ledger
@@ -18,6 +20,7 @@ pub table Mistake | message: Str {
   unknown_command | "That isn't a command. Type help for the list."
   unknown_pool    | "Name one of the pools, or give its first letter, as in: lay sedge 2"
   bad_count       | "A count has to be a whole number, 1 or more."
+  bad_dig         | "Name one pool, as in: dig claypan"
 }
 
 // An empty line passes one week.
@@ -29,6 +32,8 @@ pub fn parse(line: Str) -> Command {
     ["lay" | "l"] => fail Mistake.unknown_pool
     ["lay" | "l", pool] => :lay(parse_site(pool), 1)
     ["lay" | "l", pool, clutches] => :lay(parse_site(pool), parse_count(clutches))
+    ["dig", pool] => :work(:dig(find_site(pool) else fail Mistake.bad_dig))
+    ["dig", ..] => fail Mistake.bad_dig
     ["look"] => :look
     ["ledger"] => :ledger
     ["history"] => :history
@@ -45,7 +50,7 @@ fn parse_count(word: Str) -> Count {
   Count.of(number) else fail Mistake.bad_count
 }
 
+fn parse_site(word: Str) -> Site { find_site(word) else fail Mistake.unknown_pool }
+
 // No two pools begin with the same letter, so any start of a name will do.
-fn parse_site(word: Str) -> Site {
-  Site.all.first_where(site => site.name.starts_with(word)) else fail Mistake.unknown_pool
-}
+fn find_site(word: Str) -> Site? { Site.all.first_where(site => site.name.starts_with(word)) }

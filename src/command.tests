@@ -27,3 +27,12 @@ test "every pool answers to its title and to its first letter" (site: Site) {
   expect parse("lay {site.title}") == :lay(site, 1)
   expect parse("lay {site.title[..1]}") == :lay(site, 1)
 }
+
+test "a dig names one pool, and any other line that starts with dig is that mistake" {
+  site = each(Site.all)
+  expect parse("DIG {site.title}") == :work(:dig(site))
+  expect parse(" dig {site.title[..1]} ") == :work(:dig(site))
+  expect parse("dig {each("", "creek", "cr", "lilys", "lily 2", "lily rut")}") fails :bad_dig
+}
+
+expect parse("digs lily") fails :unknown_command

@@ -1,7 +1,7 @@
 // The years of a game: each season's frogs lay the next season's eggs.
 import ./brood { Brood }
 import ./marsh { Marsh, Site, fish_came_by_water }
-import ./season { Season, clutches_of }
+import ./season { Job, Season, clutches_of }
 import ./streams
 import ./tadpole { min_frog_mg }
 import ./weather { Outlook }
@@ -101,6 +101,8 @@ pub fn Game.lay(edit self, site: Site, clutches: Int) {
 
   @season.lay(site, clutches)
 }
+
+pub fn Game.work(edit self, job: Job) { @season.work(job) }
 
 pub fn Game.pass_week(edit self) {
   // It's the same season a week later, so no eggs come back into hand.

@@ -22,6 +22,7 @@ pub fn introduction(seed: Int, years: Int) -> Text {
 
 pub const help = """
   lay POOL [COUNT]   lay a clutch in a pool, or several ("l s 2" will do)
+  dig POOL           use a job to add water to a pool
   next [WEEKS]       let a week pass, or several (so does an empty line)
   look               show this week's report again
   ledger             show what has become of this year's eggs

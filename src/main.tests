@@ -64,3 +64,23 @@ test "the example in README.md is what the game prints" with scenarios {
     expect readme.contains(indented.join("\n"))
   })
 }
+
+// The transcripts are the owner's own examples of what the game should print.
+const transcripts = embed "transcripts/"
+
+fn expect_transcript(name: Str, options: Str, orders: Str) {
+  (_, expected) = transcripts.first_where(file => file.0 == "{name}.txt") else panic("it's missing")
+  with_game(() => {
+    ended = run_command(options, input: orders)
+    expect ended.exit_code == 0 and ended.stdout == expected.utf8_lossy()
+  })
+}
+
+test "a drying pool is dug, and look shows it with the week's news" with scenarios {
+  orders = "lay claypan 2\nnext 3\ndig claypan\nlook\nnext 2\nledger\n"
+  expect_transcript("dig_drying_pool", "--seed 11", orders)
+}
+
+test "a dry pool is dug, and the nest in it hatches" with scenarios {
+  expect_transcript("dig_dry_pool", "--seed 11", "next 5\nlay rut\ndig rut\nlook\nnext\n")
+}

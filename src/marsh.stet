@@ -43,6 +43,9 @@ const first_rains_mm = 110
 // Between two seasons, no rain falls for this long.
 const dry_season_weeks = 14
 
+// Digging a pool adds this much water.
+pub const dug_mm = 100
+
 // Dragonfly larvae start to hatch in a pool once it has held water for this long.
 pub const weeks_before_larvae = 4
 const larvae_per_fish_room = 3
@@ -156,6 +159,13 @@ fn Marsh.open_season(edit self) {
     edit pool = @pools[Int(site)]
     pool.depth_mm = min(pool.depth_mm + first_rains_mm * site.runoff, site.brim_mm)
   }
+}
+
+pub fn Marsh.is_full(self, site: Site) -> Bool { @pool(site).depth_mm >= site.brim_mm }
+
+pub fn Marsh.dig(edit self, site: Site) {
+  edit pool = @pools[Int(site)]
+  pool.depth_mm = min(pool.depth_mm + dug_mm, site.brim_mm)
 }
 
 // Runs on from the end of one season to the opening of the next.

@@ -65,3 +65,18 @@ test "only a deep pool carries its predators through the dry season" {
   marsh.pass_dry_season()
   expect with_fish(marsh) == [:lily, :oxbow]
 }
+
+test "digging adds 10 cm, up to the brim, and changes nothing else" (skies: List<Sky>, site: Site) {
+  var marsh = after(skies), expected = after(skies)
+  expected.pools[Int(site)].depth_mm = min(marsh.pool(site).depth_mm + 100, site.brim_mm)
+  marsh.dig(site)
+  expect marsh == expected
+}
+
+test "a dry pool that's dug starts afresh, and gathers larvae after four wet weeks" {
+  var marsh = after([Sky.storm; 6] + [Sky.dry; 30])
+  marsh.dig(:lily)
+  expect marsh.pool(:lily) == Pool { depth_mm: 100 }
+  for _ in 0..4 { marsh.pass_week(:showers) }
+  expect marsh.pool(:lily).larvae == 0 and marsh.after(:showers).pool(:lily).larvae == 1
+}

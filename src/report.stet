@@ -30,7 +30,12 @@ pub fn week(before: Season, season: Season) -> List<Text> {
     }
   }
 
+  if not season.is_over() { lines.push("Jobs left (dig or dam): {season.jobs_left}") }
   lines
+}
+
+pub fn dug(marsh: Marsh, site: Site) -> Text {
+  "Dug: {site.title} has {depth(marsh.pool(site))}, and lasts {lasting(marsh, site)}."
 }
 
 // Returns the line that asks for the player's next order.
@@ -101,15 +106,19 @@ fn row(title: Str, water: Str, lasts: Str, algae: Str, predators: Str) -> Text {
 fn pool_row(marsh: Marsh, site: Site, algae_mg: Size) -> Text {
   pool = marsh.pool(site)
   if pool.is_dry() { return "{site.title.pad_end(11)}{gauge(pool, site)}    dry" }
-  depth = "{pool.depth_mm.ceil_div(10)} cm"
-  lasts = marsh.weeks_of_water(site).with_noun("week", "weeks")
   row(
     site.title,
-    "{gauge(pool, site)} {depth.pad_start(6)}",
-    lasts,
+    "{gauge(pool, site)} {depth(pool).pad_start(6)}",
+    lasting(marsh, site),
     prose.grams(algae_mg),
     predators(pool),
   )
+}
+
+fn depth(pool: Pool) -> Text { "{pool.depth_mm.ceil_div(10)} cm" }
+
+fn lasting(marsh: Marsh, site: Site) -> Text {
+  marsh.weeks_of_water(site).with_noun("week", "weeks")
 }
 
 fn gauge(pool: Pool, site: Site) -> Text {

@@ -1,4 +1,4 @@
-// One rainy season, a week at a time: the clutches in hand, and the broods in the pools.
+// One rainy season, a week at a time: the clutches and jobs in hand, and the broods in the pools.
 import random
 import ./algae { Algae }
 import ./brood { Brood }
@@ -9,6 +9,7 @@ import ./weather { Outlook, Sky, Weather, season_weeks }
 
 pub const clutch_size = 40
 pub const last_laying_week = 8
+pub const jobs_per_season = 2
 
 pub type Season {
   weather: Weather,
@@ -19,6 +20,7 @@ pub type Season {
   pub readonly eggs_given: Size,
   pub readonly eggs_in_hand: Size,
   never_laid: Size = 0,
+  pub readonly jobs_left: Size = jobs_per_season,
   pub readonly broods: List<Brood> = [],
 } where weeks_done <= season_weeks
   // Every egg that the season gave is in hand, in a brood, or was never laid.
@@ -144,6 +146,26 @@ pub fn Season.lay(edit self, site: Site, clutches: Int) {
   @broods.push(Brood(site, eggs))
 }
 
+pub type Job = dig(Site)
+pub type Refusal = no_jobs_left | already_full(Site)
+
+// Returns the first reason that the job can't be done now, or none if it can.
+pub fn Season.refusal(self, job: Job) -> Refusal? {
+  if @jobs_left == 0 { return :no_jobs_left }
+  match job {
+    :dig(site) => if @marsh.is_full(site) { :already_full(site) } else { none }
+  }
+}
+
+// Does the job at once, and lets no time pass.
+pub fn Season.work(edit self, job: Job) {
+  if @refusal(job) is some(reason) { fail reason }
+  @jobs_left -= 1
+  match job {
+    :dig(site) => @marsh.dig(site)
+  }
+}
+
 pub fn Season.pass_week(edit self) {
   require not @is_over()
 
@@ -212,6 +234,8 @@ pub fn Season.pass_week(edit self) {
     @never_laid += @eggs_in_hand
     @eggs_in_hand = 0
   }
+
+  if weeks_left == 0 { @jobs_left = 0 }
 }
 
 // Says whether a brood can lose this many to the cause, in a week that leaves the marsh like this.

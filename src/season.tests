@@ -152,3 +152,37 @@ test "a flood's predators eat the broods in the pools that they reach, and no ot
   expect season.broods.map(brood => brood.lost.to(:fish) > 0) == [true, false, true, false]
   expect season.broods.map(brood => brood.lost.to(:larvae) > 0) == [true, false, true, false]
 }
+
+test "a season has two jobs, and a refused one changes nothing" {
+  var season = season_with([:dry])
+  var before = copy season
+  expect season.work(:dig(:hoofprint)) fails :already_full(:hoofprint)
+  expect season.marsh == before.marsh and season.jobs_left == 2
+
+  season.work(:dig(:lily))
+  season.pass_week()
+  season.work(:dig(:rut))
+  before = season
+  expect season.work(:dig(each(Site.all))) fails :no_jobs_left
+  expect season.marsh == before.marsh and season.weeks_done == 1
+}
+
+test "jobs last until the season's final week has passed" {
+  var season = season_with([:dry])
+  pass_weeks(edit season, 15)
+  season.work(:dig(:rut))
+  season.pass_week()
+  expect season.work(:dig(:rut)) fails :no_jobs_left
+}
+
+test "digging saves a brood that would have been stranded" {
+  var season = season_with([:dry], eggs: 40)
+  season.lay(:hoofprint, 1)
+  for _ in 0..2 {
+    pass_weeks(edit season, 2)
+    season.work(:dig(:hoofprint))
+  }
+
+  pass_weeks(edit season, 12)
+  expect season.ledger().frogs == 40
+}

@@ -6,7 +6,7 @@ import ./guide
 import ./ledger
 import ./marsh { Site }
 import ./report
-import ./season { Season, TooFewClutches }
+import ./season { Job, Season, TooFewClutches }
 import ./yearbook
 
 pub type Session { game: Game, last_week: Season, has_quit: Bool = false }
@@ -43,11 +43,13 @@ pub fn Session.answer(edit self, line: Str) -> List<Text> uses nothing {
   @with_prompt(lines)
 }
 
-// Says whether the order only asks to see something, or asks for more clutches than are in hand.
+// Says whether the order only asks to see something, or asks for more clutches than are in hand, or
+// for a job that can't be done.
 spec fn Session.is_idle(self, order: Command) -> Bool {
   match order {
     :look | :ledger | :history | :map | :rules | :help => true
     :lay(_, clutches) => (clutches - 1) * 40 >= @game.season.eggs_in_hand
+    :work(job) => @game.season.refusal(job) is not none
     :next(_) | :quit => false
   }
 }
@@ -79,6 +81,7 @@ fn Session.obey(edit self, order: Command) -> List<Text> {
 
   match order {
     :lay(site, clutches) => @lay(site, clutches)
+    :work(job) => [@work(job)]
     :next(weeks) => if @game.season.is_over() { @start_next_year() } else { @pass_weeks(weeks) }
     :look => @week_report()
     :ledger => ledger.of_season(@game.season)
@@ -111,6 +114,19 @@ fn Session.lay(edit self, site: Site, clutches: Int) -> List<Text> {
   }
 
   lines
+}
+
+fn Session.work(edit self, job: Job) -> Text {
+  @game.work(job) catch refusal {
+    return match refusal {
+      :no_jobs_left => "The frogs have no jobs left this season."
+      :already_full(site) => "{site.title} is already full."
+    }
+  }
+
+  match job {
+    :dig(site) => report.dug(@game.season.marsh, site)
+  }
 }
 
 // Stops early at the last chance to lay, and runs to the season's end once there's nothing to
