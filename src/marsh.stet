@@ -1,4 +1,5 @@
-// The pools: their water, the floods that join them, and the predators that they collect.
+// The pools: their water, the floods and dams between them, and the predators that they collect.
+import arrays
 import ./weather { Sky }
 
 // A pool rises by `runoff` times the rainfall, up to its brim, and falls by loss_mm every week.
@@ -27,7 +28,7 @@ pub table Flood | soak_mm: Int {
   high          | 125
 }
 
-// A flood of this height or more joins the two places.
+// A flood of this height or more joins the two places, unless the channel is dammed.
 pub table Channel | upper: Site | lower: Place   | flood: Flood {
   oxbow_creek     | :oxbow      | :creek         | :low
   lily_oxbow      | :lily       | :pool(:oxbow)  | :low
@@ -36,6 +37,8 @@ pub table Channel | upper: Site | lower: Place   | flood: Flood {
   sedge_oxbow     | :sedge      | :pool(:oxbow)  | :high
   claypan_sedge   | :claypan    | :pool(:sedge)  | :low
 }
+
+const channel_count = 6
 
 // This much rain falls before the first week of a season.
 const first_rains_mm = 110
@@ -46,6 +49,9 @@ const dry_season_weeks = 14
 // Digging a pool adds this much water.
 pub const dug_mm = 100
 
+// A dam stands through this many weeks, unless the season ends first.
+const dam_weeks = 2
+
 // Dragonfly larvae start to hatch in a pool once it has held water for this long.
 pub const weeks_before_larvae = 4
 const larvae_per_fish_room = 3
@@ -55,7 +61,14 @@ pub data Pool { depth_mm: Size = 0, wet_weeks: Size = 0, larvae: Size = 0, fish:
 
 pub fn Pool.is_dry(self) -> Bool { @depth_mm == 0 }
 
-pub type Marsh { pub readonly pools: [Pool; pool_count], soak_mm: Size = 0 }
+// `stood` is about the week that has just passed, whose flood a dam that's built since can't undo.
+data Dam { weeks_left: Size = 0, stood: Bool = false }
+
+pub type Marsh {
+  pub readonly pools: [Pool; pool_count],
+  dams: [Dam; channel_count] = [Dam {}; channel_count],
+  soak_mm: Size = 0,
+}
   // No predator lives in a dry pool.
   claim every pool in @pools {
     if pool.depth_mm == 0 { pool.fish == 0 and pool.larvae == 0 }
@@ -72,10 +85,12 @@ pub spec fn fish_came_by_water(was: Marsh, now: Marsh) -> Bool {
   }
 }
 
-// Says whether the channel is under water now, and leads to the site from a place that had fish.
+// Says whether the channel is under water now with no dam, and leads to the site from a place that
+// had fish.
 spec fn could_swim(was: Marsh, now: Marsh, channel: Channel, site: Site) -> Bool {
   upper = Int(channel.upper)
   now.soak_mm >= channel.flood.soak_mm > 0
+    and not now.dams[Int(channel)].stood
     and now.pools[upper].depth_mm > 0
     and match channel.lower {
       :creek => site == channel.upper
@@ -125,7 +140,23 @@ pub fn Marsh.after_dry_season(self) -> Marsh {
   later
 }
 
+// Returns how many of the coming weeks the channel's dam will stand, if the season lasts.
+pub fn Marsh.weeks_of_dam(self, channel: Channel) -> Size { @dams[Int(channel)].weeks_left }
+
+// Says whether the channel will be dammed in the coming week.
+pub fn Marsh.is_dammed(self, channel: Channel) -> Bool { @weeks_of_dam(channel) > 0 }
+
+// Says whether the past week's flood joined the channel's ends.
 pub fn Marsh.is_open(self, channel: Channel) -> Bool {
+  @flood_reaches(channel) and not @dams[Int(channel)].stood
+}
+
+// Says whether it would have, but for a dam.
+pub fn Marsh.dam_held(self, channel: Channel) -> Bool {
+  @flood_reaches(channel) and @dams[Int(channel)].stood
+}
+
+fn Marsh.flood_reaches(self, channel: Channel) -> Bool {
   Int(@flood()) >= Int(channel.flood)
     and @has_water(:pool(channel.upper))
     and @has_water(channel.lower)
@@ -168,11 +199,14 @@ pub fn Marsh.dig(edit self, site: Site) {
   pool.depth_mm = min(pool.depth_mm + dug_mm, site.brim_mm)
 }
 
+pub fn Marsh.dam(edit self, channel: Channel) { @dams[Int(channel)].weeks_left = dam_weeks }
+
 // Runs on from the end of one season to the opening of the next.
 pub fn Marsh.pass_dry_season(edit self) {
   claim every site: Site { @pool(site).fish <= (old self).pool(site).fish }
 
   @soak_mm = 0
+  @dams = [Dam {}; channel_count]
   for site in Site.all {
     for _ in 0..dry_season_weeks { @pools[Int(site)] = after_week(@pool(site), site, :dry) }
   }
@@ -187,11 +221,16 @@ pub fn Marsh.pass_week(edit self, sky: Sky) {
   }
 
   @soak_mm = @soak_mm / 2 + sky.rain_mm
+  @dams = arrays.map(@dams, dam => dam.after_week())
   for site in Site.all { @pools[Int(site)] = after_week(@pool(site), site, sky) }
 
   // Predators set out from where they were before the flood, so they cross one channel a week.
   before = self
   for site in Site.all { @pools[Int(site)] = before.after_flood(site) }
+}
+
+fn Dam.after_week(self) -> Dam {
+  if @weeks_left == 0 { Dam {} } else { Dam { weeks_left: @weeks_left - 1, stood: true } }
 }
 
 fn after_week(pool: Pool, site: Site, sky: Sky) -> Pool {

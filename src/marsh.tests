@@ -80,3 +80,45 @@ test "a dry pool that's dug starts afresh, and gathers larvae after four wet wee
   for _ in 0..4 { marsh.pass_week(:showers) }
   expect marsh.pool(:lily).larvae == 0 and marsh.after(:showers).pool(:lily).larvae == 1
 }
+
+expect Channel.all.size == channel_count
+
+test "a dam stands through two weeks of any flood, and only on its own channel" {
+  channel = each(Channel.all)
+  var marsh = after([Sky.storm; 3])
+  marsh.dam(channel)
+  expect marsh.is_open(channel) and not marsh.dam_held(channel)  // That flood came before it.
+  for _ in 0..2 {
+    expect marsh.is_dammed(channel)
+    marsh.pass_week(:storm)
+    expect Channel.all.filter(other => not marsh.is_open(other)) == [channel]
+    expect Channel.all.filter(other => marsh.dam_held(other)) == [channel]
+  }
+
+  expect not marsh.is_dammed(channel) and marsh.after(:storm).is_open(channel)
+
+  // Building it again doesn't change the past week either.
+  marsh.dam(channel)
+  expect marsh.dam_held(channel) and not marsh.is_open(channel)
+}
+
+test "a dam keeps predators out, but not those that are in or that come another way" {
+  var marsh = after([:storm])
+  marsh.dam(:lily_oxbow)
+  expect marsh.after(:storm).pool(:lily) == Pool { depth_mm: 710, wet_weeks: 2 }
+
+  marsh = after([:storm, :storm])
+  marsh.dam(:lily_oxbow)
+  marsh.dam(:oxbow_creek)
+  later = marsh.after(:storm)
+  expect with_fish(later) == [:wallow, :sedge, :lily, :oxbow]
+  expect [Site.lily, :oxbow].all(site => later.pool(site).fish == marsh.pool(site).fish)
+}
+
+test "a dam holds only against a flood that reaches it, and is gone by the next season" {
+  var marsh = after([:storm])
+  marsh.dam(:sedge_oxbow)
+  marsh.pass_week(:storm)
+  expect marsh.flood() == :low and not marsh.dam_held(:sedge_oxbow)
+  expect marsh.is_dammed(:sedge_oxbow) and not marsh.after_dry_season().is_dammed(:sedge_oxbow)
+}
