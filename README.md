@@ -17,6 +17,7 @@ reads one order from each line, and ends with its input. Nothing is saved.
 |-|-|
 | `lay POOL [COUNT]` | Lays clutches in a pool. `l s 2` is short for `lay sedge 2` |
 | `dig POOL` | Uses a job to add 10 cm of water to a pool, up to its brim, even if it's dry |
+| `dam PLACE PLACE` | Uses a job to close the channel between two pools, or Oxbow and `creek`, for the next two weeks |
 | `next [WEEKS]`, or an empty line | Lets weeks pass |
 | `look`, `ledger`, `history` | Show this week's pools, this year's eggs, and the years so far |
 | `map`, `rules`, `help` | Explain the pools, the rules and the orders |

@@ -1,5 +1,5 @@
 // Reads the player's orders.
-import ./marsh { Site }
+import ./marsh { Channel, Place, Site }
 import ./season { Job }
 
 pub type Command =
@@ -21,6 +21,7 @@ pub table Mistake | message: Str {
   unknown_pool    | "Name one of the pools, or give its first letter, as in: lay sedge 2"
   bad_count       | "A count has to be a whole number, 1 or more."
   bad_dig         | "Name one pool, as in: dig claypan"
+  bad_dam         | "Name both ends of one channel, as in: dam lily oxbow"
 }
 
 // An empty line passes one week.
@@ -34,6 +35,8 @@ pub fn parse(line: Str) -> Command {
     ["lay" | "l", pool, clutches] => :lay(parse_site(pool), parse_count(clutches))
     ["dig", pool] => :work(:dig(find_site(pool) else fail Mistake.bad_dig))
     ["dig", ..] => fail Mistake.bad_dig
+    ["dam", one, other] => :work(:dam(find_channel(one, other) else fail Mistake.bad_dam))
+    ["dam", ..] => fail Mistake.bad_dam
     ["look"] => :look
     ["ledger"] => :ledger
     ["history"] => :history
@@ -54,3 +57,13 @@ fn parse_site(word: Str) -> Site { find_site(word) else fail Mistake.unknown_poo
 
 // No two pools begin with the same letter, so any start of a name will do.
 fn find_site(word: Str) -> Site? { Site.all.first_where(site => site.name.starts_with(word)) }
+
+// The creek needs two letters, since "c" is Claypan.
+fn find_place(word: Str) -> Place? {
+  if word.size >= 2 and "creek".starts_with(word) { :creek } else { :pool(try find_site(word)) }
+}
+
+fn find_channel(one: Str, other: Str) -> Channel? {
+  ends = [try find_place(one), try find_place(other)]
+  Channel.all.first_where(channel => ends.has(:pool(channel.upper)) and ends.has(channel.lower))
+}

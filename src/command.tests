@@ -36,3 +36,34 @@ test "a dig names one pool, and any other line that starts with dig is that mist
 }
 
 expect parse("digs lily") fails :unknown_command
+
+test "a dam names the two ends of a channel, in either order" {
+  (one, other, channel) = each(
+    ("Oxbow", "CREEK", Channel.oxbow_creek),
+    ("o", "cr", Channel.oxbow_creek),
+    ("lily", "ox", Channel.lily_oxbow),
+    ("w", "l", Channel.wallow_lily),
+    ("r", "w", Channel.rut_wallow),
+    ("s", "o", Channel.sedge_oxbow),
+    ("c", "s", Channel.claypan_sedge),
+  )
+  expect parse("dam {one} {other}") == :work(:dam(channel))
+  expect parse("DAM {other} {one}") == :work(:dam(channel))
+}
+
+test "any other line that starts with dam is that mistake" {
+  rest = each(
+    "",
+    "lily",
+    "lily lily",
+    "cr cr",
+    "rut lily",
+    "h r",
+    "lily creek",
+    "oxbow c",
+    "oxbow creeks",
+    "oxbow the creek",
+    "lily oxbow 2",
+  )
+  expect parse("dam {rest}") fails :bad_dam
+}

@@ -23,6 +23,7 @@ pub fn introduction(seed: Int, years: Int) -> Text {
 pub const help = """
   lay POOL [COUNT]   lay a clutch in a pool, or several ("l s 2" will do)
   dig POOL           use a job to add water to a pool
+  dam PLACE PLACE    use a job to close a channel ("dam oxbow creek")
   next [WEEKS]       let a week pass, or several (so does an empty line)
   look               show this week's report again
   ledger             show what has become of this year's eggs

@@ -30,8 +30,21 @@ pub fn week(before: Season, season: Season) -> List<Text> {
     }
   }
 
-  if not season.is_over() { lines.push("Jobs left (dig or dam): {season.jobs_left}") }
+  if not season.is_over() { lines.append(jobs_and_dams(season)) }
   lines
+}
+
+fn jobs_and_dams(season: Season) -> List<Text> {
+  var lines: List<Text> = ["Jobs left (dig or dam): {season.jobs_left}"]
+  for channel in Channel.all {
+    if season.marsh.is_dammed(channel) { lines.push(dammed(season, channel)) }
+  }
+
+  lines
+}
+
+pub fn dammed(season: Season, channel: Channel) -> Text {
+  "Dammed: {channel_name(channel)}, through week {season.last_week_of_dam(channel)}."
 }
 
 pub fn dug(marsh: Marsh, site: Site) -> Text {
@@ -75,20 +88,26 @@ fn heading(season: Season) -> Text {
 }
 
 fn flood_news(before: Marsh, marsh: Marsh) -> List<Text> {
-  joins = Channel.all
-    .filter(channel => marsh.is_open(channel))
-    .map(channel => "{channel.upper.title} to {place_name(channel.lower)}")
-  if joins.is_empty() { return [] }
+  var news = List<Text>()
+  joins = Channel.all.filter(channel => marsh.is_open(channel)).map(channel_name)
+  if not joins.is_empty() {
+    flood = if marsh.flood() == :high { "A high flood" } else { "A flood" }
+    news.push("{flood} joins {prose.series(joins)}.")
+  }
 
-  flood = if marsh.flood() == :high { "A high flood" } else { "A flood" }
-  var news: List<Text> = ["{flood} joins {prose.series(joins)}."]
   invaded = Site.all.filter(site => marsh.pool(site).fish > 0 and before.pool(site).fish == 0)
   if not invaded.is_empty() {
     news.push("Fish have swum into {prose.series(invaded.map(site => "{site.title}"))}!")
   }
 
+  for channel in Channel.all {
+    if marsh.dam_held(channel) { news.push("The dam from {channel_name(channel)} holds.") }
+  }
+
   news
 }
+
+fn channel_name(channel: Channel) -> Text { "{channel.upper.title} to {place_name(channel.lower)}" }
 
 fn place_name(place: Place) -> Str {
   match place {

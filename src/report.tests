@@ -150,3 +150,27 @@ test "each pool's row gives its water, its algae and its predators" {
     }
   }
 }
+
+test "a flood whose channels are all dammed lists no joins" {
+  before = Marsh().after(:storm)
+  var marsh = copy before
+  for channel in Channel.all { marsh.dam(channel) }
+  expect flood_news(before, marsh.after(:storm)) == [
+    "The dam from Oxbow to the creek holds.",
+    "The dam from Lily to Oxbow holds.",
+    "The dam from Wallow to Lily holds.",
+    "The dam from Claypan to Sedge holds.",
+  ]
+}
+
+test "a dam is said to hold in a week that slips by" {
+  var season = season_with([:storm], eggs: 0)
+  season.work(:dam(:claypan_sedge))
+  season.pass_week()
+  before = copy season
+  season.pass_week()
+  expect flood_in_passing(before, season) == [
+    "Week 2: A flood joins Oxbow to the creek, Lily to Oxbow and Wallow to Lily.",
+    "        Fish have swum into Lily! The dam from Claypan to Sedge holds.",
+  ]
+}

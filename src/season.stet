@@ -3,7 +3,7 @@ import random
 import ./algae { Algae }
 import ./brood { Brood }
 import ./feeding { feed_pools }
-import ./marsh { Marsh, Site, fish_came_by_water }
+import ./marsh { Channel, Marsh, Site, fish_came_by_water }
 import ./tally { Cause, Tally }
 import ./weather { Outlook, Sky, Weather, season_weeks }
 
@@ -146,14 +146,15 @@ pub fn Season.lay(edit self, site: Site, clutches: Int) {
   @broods.push(Brood(site, eggs))
 }
 
-pub type Job = dig(Site)
-pub type Refusal = no_jobs_left | already_full(Site)
+pub type Job = dig(Site) | dam(Channel)
+pub type Refusal = no_jobs_left | already_full(Site) | already_dammed
 
 // Returns the first reason that the job can't be done now, or none if it can.
 pub fn Season.refusal(self, job: Job) -> Refusal? {
   if @jobs_left == 0 { return :no_jobs_left }
   match job {
     :dig(site) => if @marsh.is_full(site) { :already_full(site) } else { none }
+    :dam(channel) => if @marsh.is_dammed(channel) { :already_dammed } else { none }
   }
 }
 
@@ -163,7 +164,13 @@ pub fn Season.work(edit self, job: Job) {
   @jobs_left -= 1
   match job {
     :dig(site) => @marsh.dig(site)
+    :dam(channel) => @marsh.dam(channel)
   }
+}
+
+// Returns the last week that the channel's dam will stand.
+pub fn Season.last_week_of_dam(self, channel: Channel) -> Int {
+  min(@weeks_done + @marsh.weeks_of_dam(channel), season_weeks)
 }
 
 pub fn Season.pass_week(edit self) {

@@ -186,3 +186,27 @@ test "digging saves a brood that would have been stranded" {
   pass_weeks(edit season, 12)
   expect season.ledger().frogs == 40
 }
+
+test "a channel can be dammed again only once its dam won't stand in the coming week" {
+  var season = season_with([:dry])
+  season.work(:dam(:lily_oxbow))
+  for _ in 0..2 {
+    expect season.work(:dam(:lily_oxbow)) fails :already_dammed
+    expect season.jobs_left == 1 and season.last_week_of_dam(:lily_oxbow) == 2
+    season.pass_week()
+  }
+
+  season.work(:dam(:lily_oxbow))
+  expect season.last_week_of_dam(:lily_oxbow) == 4
+  expect season.work(:dam(:lily_oxbow)) fails :no_jobs_left
+}
+
+test "dams save a nest only if they close each flooded channel of its pool" {
+  var season = season_with([:rain, :storm])
+  season.pass_week()
+  for site in [Site.claypan, :sedge, :lily, :oxbow] { season.lay(site, 1) }
+  season.work(:dam(:claypan_sedge))
+  season.work(:dam(:lily_oxbow))
+  season.pass_week()
+  expect season.broods.map(brood => brood.lost.to(:washed_away)) == [0, 0, 20, 20]
+}

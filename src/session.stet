@@ -121,11 +121,13 @@ fn Session.work(edit self, job: Job) -> Text {
     return match refusal {
       :no_jobs_left => "The frogs have no jobs left this season."
       :already_full(site) => "{site.title} is already full."
+      :already_dammed => "That channel is already dammed."
     }
   }
 
   match job {
     :dig(site) => report.dug(@game.season.marsh, site)
+    :dam(channel) => report.dammed(@game.season, channel)
   }
 }
 

@@ -52,7 +52,7 @@ test "any orders get an answer that fits an 80-column screen" (seed: Int, orders
 const idle_lines: List<Text> = [
   "look", "ledger", "history", "map", "rules", "help",
   "hop", "lay creek", "lay rut 0", "next two", "lay rut 99",
-  "dig", "dig creek",
+  "dig", "dig creek", "dam lily", "dam rut lily",
 ]
 
 // A year's orders, which lay some clutches at once and some later, and then open the next year.
