@@ -84,3 +84,34 @@ test "a drying pool is dug, and look shows it with the week's news" with scenari
 test "a dry pool is dug, and the nest in it hatches" with scenarios {
   expect_transcript("dig_dry_pool", "--seed 11", "next 5\nlay rut\ndig rut\nlook\nnext\n")
 }
+
+test "two dams keep fish out of Lily for two weeks, and no longer" with scenarios {
+  orders = "next\nlay lily 2\ndam oxbow lily\nDAM w l\nnext\nledger\nnext 2\n"
+  expect_transcript("dam_two_floods", "--seed 33", orders)
+}
+
+test "a nest is saved only where no other channel floods its pool" with scenarios {
+  orders = "next\nlay lily\nlay oxbow\ndam lily oxbow\ndam o cr\nnext\nledger\n"
+  expect_transcript("dam_nests", "--seed 21", orders)
+}
+
+test "mistaken and refused jobs cost nothing" with scenarios {
+  orders = "dig\ndig creek\ndig lily 2\ndam lily\ndam rut lily\ndam oxbow c\n"
+    + "dig hoofprint\ndam c s\ndam sedge claypan\ndig claypan\ndig claypan\ndam c s\nlook\n"
+  expect_transcript("mistakes_and_refusals", "--seed 11", orders)
+}
+
+test "a dam that's built after a flood leaves that week's news as it was" with scenarios {
+  orders = "next 2\ndam lily oxbow\nlook\nnext\n"
+  expect_transcript("dam_after_flood", "--seed 21", orders)
+}
+
+test "there are no jobs between seasons, and an unused one doesn't carry over" with scenarios {
+  orders = "lay lily 2\nlay claypan 4\ndig oxbow\nnext 16\ndig oxbow\ndam lily oxbow\nnext\n"
+  expect_transcript("between_seasons", "--seed 11 --years 2", orders)
+}
+
+test "a dam ends with the season, whose last report has no jobs" with scenarios {
+  orders = "next 7\nlay lily 6\nnext 8\ndam lily oxbow\nnext\n"
+  expect_transcript("dam_last_week", "--seed 219 --years 1", orders)
+}
