@@ -23,6 +23,10 @@ reads one order from each line, and ends with its input. Nothing is saved.
 | `map`, `rules`, `help` | Explain the pools, the rules and the orders |
 | `quit` | Stops |
 
+The frogs have two jobs each season, and unused ones don't carry over. A `dig` or a `dam` uses one
+at once, and takes no time. Dug water is ordinary water, and never raises a flood. No flood joins a
+dammed channel, but a pool's other channels act as usual, and the predators that it has stay.
+
 For example,
 
     printf 'lay hoofprint\nlay claypan 3\nlay lily 2\nnext 5\n' | tmp/main --seed 11

@@ -1,7 +1,7 @@
 // The pages that explain the game.
 import ./game { goal_clutches }
 import ./hunting { too_big_for_larvae_mg }
-import ./marsh { Site, weeks_before_larvae }
+import ./marsh { Site, dug_mm, weeks_before_larvae }
 import ./prose
 import ./season { clutch_size, last_laying_week }
 import ./tadpole { full_frog_mg, hurried_frog_mg, min_frog_mg }
@@ -84,5 +84,14 @@ pub fn rules() -> Text {
                Drying kills a pool's fish and larvae.
     Next year  A frog of {min_frog_mg} mg is good for one egg, and each 150 mg more adds
                another. Frogs breed only once.
+    Jobs       The frogs have two jobs a season. Each dig or dam uses one, at
+               once, and takes no time. Unused jobs don't carry over.
+    Digging    A dig adds {dug_mm / 10} cm of water to a pool, up to its brim, and never
+               raises a flood. A dry pool can be dug, and starts with no algae or
+               predators.
+    Dams       A dam closes one channel for the next two weeks, or until the
+               season ends. No flood joins it, so nothing swims through it and no
+               nest loses eggs by it. A pool's other channels flood as usual, and
+               its predators stay. The forecast's flood warning ignores dams.
     """
 }

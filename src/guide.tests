@@ -95,3 +95,5 @@ test "the map says that Oxbow can dry, and doesn't blame it on a drought" {
   expect character(:oxbow).contains("some dry seasons empty it")
   expect not character(:oxbow).contains("drought")
 }
+
+expect help.contains("dig POOL") and help.contains("dam PLACE PLACE")

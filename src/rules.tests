@@ -150,3 +150,24 @@ test "the rules give the eggs that a frog is good for" {
     expect_rule("each {steps_mg[at] - steps_mg[at - 1]} mg more adds another")
   }
 }
+
+test "the rules give a season's jobs, the water that a dig adds, and the time that a dam stands" {
+  var season = season_with([:storm]), jobs = 0
+  var dug = copy season
+  dug.work(:dig(:oxbow))
+  added_mm = dug.marsh.pool(:oxbow).depth_mm - season.marsh.pool(:oxbow).depth_mm
+  expect_rule("A dig adds {added_mm / 10} cm of water")
+
+  while dug.refusal(:dig(:lily)) is none {
+    dug.work(:dig(:lily))
+    jobs += 1
+  }
+
+  expect_rule("The frogs have {in_words(1 + jobs)} jobs a season.")
+
+  pass_weeks(edit season, 3)
+  season.work(:dam(:lily_oxbow))
+  season.pass_week()
+  weeks = weeks_until(season, later => later.marsh.is_open(:lily_oxbow))
+  expect_rule("closes one channel for the next {in_words(weeks)} weeks,")
+}
