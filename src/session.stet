@@ -9,7 +9,7 @@ import ./report
 import ./season { Job, Season, TooFewClutches }
 import ./yearbook
 
-pub type Session { game: Game, last_week: Season, has_quit: Bool = false }
+pub type Session { pub readonly game: Game, last_week: Season, has_quit: Bool = false }
 
 pub fn Session.new(seed: Int, years: Years) -> Session uses nothing {
   game = Game(seed, years)

@@ -1,3 +1,5 @@
+import ./marsh { Channel }
+
 // Returns what's printed in answer to the last of the lines.
 fn last_answer(edit session: Session, lines: [Str]) -> Text {
   var answer = ""
@@ -29,7 +31,7 @@ test "a season's end waits for the player before the next year opens" {
 }
 
 type Few = Int where 1 <= it <= 9
-type Order = lay(Site, Few) | next(Few) | look | ledger | history
+type Order = lay(Site, Few) | dig(Site) | dam(Channel) | next(Few) | look | ledger | history
 type Orders = List<Order> where it.size <= 30
 
 test "any orders get an answer that fits an 80-column screen" (seed: Int, orders: Orders) {
@@ -38,6 +40,8 @@ test "any orders get an answer that fits an 80-column screen" (seed: Int, orders
     if session.is_over() { break }
     line = match order {
       :lay(site, clutches) => "lay {site.name} {clutches}"
+      :dig(site) => "dig {site.name}"
+      :dam(channel) => "dam {channel.name.replace("_", " ")}"
       :next(weeks) => "next {weeks}"
       :look => "look"
       :ledger => "ledger"
