@@ -1,6 +1,6 @@
 // The years of a game: each season's frogs lay the next season's eggs.
 import ./brood { Brood }
-import ./marsh { Marsh, Site, fish_came_by_water }
+import ./marsh { Channel, Marsh, Site, fish_came_by_water }
 import ./season { Job, Season, clutches_of }
 import ./streams
 import ./tadpole { min_frog_mg }
@@ -50,6 +50,11 @@ pub type Game {
   // Each year's skies and forecasts come from the seed and the year alone.
   claim @season.whole_weather() == weather.for_year(@seed, @past.size + 1)
   claim every method { @seed == old @seed }
+
+  // Only a new year brings more jobs.
+  claim every method {
+    @season.jobs_left <= (old @season).jobs_left or @past.size > (old @past).size
+  }
 
   // Fish reach a new pool only through connected water.
   claim every method { fish_came_by_water((old @season).marsh, @season.marsh) }
@@ -102,7 +107,12 @@ pub fn Game.lay(edit self, site: Site, clutches: Int) {
   @season.lay(site, clutches)
 }
 
-pub fn Game.work(edit self, job: Job) { @season.work(job) }
+pub fn Game.work(edit self, job: Job) {
+  claim fails == not (old @season).can_do(job)
+  claim if fails { identical(self, old self) } else { @season.has_done(old @season, job) }
+
+  @season.work(job)
+}
 
 pub fn Game.pass_week(edit self) {
   // It's the same season a week later, so no eggs come back into hand.
@@ -122,6 +132,10 @@ pub fn Game.start_next_year(edit self) {
   claim every site: Site {
     @season.marsh.pool(site).fish <= (old @season).marsh.pool(site).fish
   }
+
+  // It has two jobs, however many were left unused, and no dams.
+  claim @season.jobs_left == 2
+  claim every channel: Channel { not @season.marsh.is_dammed(channel) }
 
   // The marsh that it opens with doesn't depend on what was laid.
   claim @season.marsh == (old @season).marsh.after_dry_season()

@@ -74,6 +74,12 @@ pub type Marsh {
     if pool.depth_mm == 0 { pool.fish == 0 and pool.larvae == 0 }
   }
 
+  // The rain that raises a flood wets every pool, so digging a dry one can't open a channel.
+  claim @soak_mm < 2 * Sky.storm.rain_mm
+  claim if @soak_mm >= Flood.low.soak_mm {
+    every pool in @pools { pool.depth_mm > 0 }
+  }
+
   // Fish reach a new pool only through connected water.
   claim every method { fish_came_by_water(old self, self) }
 
@@ -105,6 +111,32 @@ pub proof fn fish_use_only_open_channels(was: Marsh, now: Marsh, channel: Channe
   require could_swim(was, now, channel, site)
 
   claim now.is_open(channel)
+}
+
+// Says whether the marsh is as it was, apart from the depth of the pool, which has 10 cm more or is
+// at its brim.
+pub spec fn was_dug(was: Marsh, now: Marsh, site: Site) -> Bool {
+  now.soak_mm == was.soak_mm and now.dams == was.dams and every other: Site {
+    pool = was.pool(other)
+    depth_mm = if other == site { min(pool.depth_mm + 100, site.brim_mm) } else { pool.depth_mm }
+    now.pool(other).depth_mm == depth_mm
+      and now.pool(other) == Pool { ..pool, depth_mm: now.pool(other).depth_mm }
+  }
+}
+
+// Says whether the marsh is as it was, apart from a dam of two weeks on the channel.
+pub spec fn was_dammed(was: Marsh, now: Marsh, channel: Channel) -> Bool {
+  now.soak_mm == was.soak_mm and now.pools == was.pools and every other: Channel {
+    now.weeks_of_dam(other) == (if other == channel { 2 } else { was.weeks_of_dam(other) })
+      and now.dams[Int(other)].stood == was.dams[Int(other)].stood
+  }
+}
+
+// Says whether the past week's flood, and what it did at each channel, are the same in both.
+pub spec fn has_same_flood(was: Marsh, now: Marsh) -> Bool {
+  now.flood() == was.flood() and every channel: Channel {
+    now.is_open(channel) == was.is_open(channel) and now.dam_held(channel) == was.dam_held(channel)
+  }
 }
 
 // Returns the marsh as it is when the first season opens. Only Oxbow has lasted from the year
@@ -195,15 +227,22 @@ fn Marsh.open_season(edit self) {
 pub fn Marsh.is_full(self, site: Site) -> Bool { @pool(site).depth_mm >= site.brim_mm }
 
 pub fn Marsh.dig(edit self, site: Site) {
+  claim was_dug(old self, self, site) and has_same_flood(old self, self)
+
   edit pool = @pools[Int(site)]
   pool.depth_mm = min(pool.depth_mm + dug_mm, site.brim_mm)
 }
 
-pub fn Marsh.dam(edit self, channel: Channel) { @dams[Int(channel)].weeks_left = dam_weeks }
+pub fn Marsh.dam(edit self, channel: Channel) {
+  claim was_dammed(old self, self, channel) and has_same_flood(old self, self)
+
+  @dams[Int(channel)].weeks_left = dam_weeks
+}
 
 // Runs on from the end of one season to the opening of the next.
 pub fn Marsh.pass_dry_season(edit self) {
   claim every site: Site { @pool(site).fish <= (old self).pool(site).fish }
+  claim every channel: Channel { not @is_dammed(channel) and not @dam_held(channel) }
 
   @soak_mm = 0
   @dams = [Dam {}; channel_count]
@@ -220,13 +259,59 @@ pub fn Marsh.pass_week(edit self, sky: Sky) {
     if (old self).pool(site).depth_mm > site.loss_mm { @pool(site).depth_mm > 0 }
   }
 
-  @soak_mm = @soak_mm / 2 + sky.rain_mm
-  @dams = arrays.map(@dams, dam => dam.after_week())
-  for site in Site.all { @pools[Int(site)] = after_week(@pool(site), site, sky) }
+  // A dam has a week less to stand. A flood joins each channel that it reaches, unless it's dammed.
+  claim every channel: Channel {
+    @weeks_of_dam(channel) == max((old self).weeks_of_dam(channel) - 1, 0)
+      and @is_open(channel) == (@flood_reaches(channel) and not (old self).is_dammed(channel))
+  }
+
+  // No fish or larva crosses a dammed channel: a pool gains no more than its other channels bring.
+  claim every channel: Channel {
+    if (old self).is_dammed(channel) { not (old self).after_rain(sky).is_open(channel) }
+  }
+
+  claim every site: Site { (old self).after_rain(sky).could_bring(site, @pool(site)) }
 
   // Predators set out from where they were before the flood, so they cross one channel a week.
-  before = self
-  for site in Site.all { @pools[Int(site)] = before.after_flood(site) }
+  before = @after_rain(sky)
+  self = Marsh { ..before, pools: arrays.map(Site.all, site => before.after_flood(site)) }
+}
+
+// Returns the marsh a week later, before any predator has crossed a channel.
+fn Marsh.after_rain(self, sky: Sky) -> Marsh {
+  claim every site: Site {
+    if @pool(site).depth_mm > site.loss_mm { result.pool(site).depth_mm > 0 }
+  }
+
+  Marsh {
+    pools: arrays.map(Site.all, site => after_week(@pool(site), site, sky)),
+    dams: arrays.map(@dams, dam => dam.after_week()),
+    soak_mm: @soak_mm / 2 + sky.rain_mm,
+  }
+}
+
+// Says whether the pool has no more predators than the site has now, with those that its open
+// channels can bring.
+spec fn Marsh.could_bring(self, site: Site, pool: Pool) -> Bool {
+  own = @pool(site)
+  pool.fish <= own.fish + Channel.all.sum(channel => @fish_from(@source(channel, site)))
+    and pool.larvae <= own.larvae + Channel.all.sum(channel => @larvae_from(@source(channel, site)))
+}
+
+spec fn Marsh.source(self, channel: Channel, site: Site) -> Place? {
+  if @is_open(channel) { channel.far_end(site) } else { none }
+}
+
+spec fn Marsh.fish_from(self, place: Place?) -> Int {
+  match place {
+    some(:creek) => 2
+    some(:pool(site)) => if @pool(site).fish > 0 { 2 } else { 0 }
+    none => 0
+  }
+}
+
+spec fn Marsh.larvae_from(self, place: Place?) -> Int {
+  if place is some(:pool(site)) { @pool(site).larvae.ceil_div(4) } else { 0 }
 }
 
 fn Dam.after_week(self) -> Dam {
@@ -254,8 +339,20 @@ fn Marsh.after_flood(self, site: Site) -> Pool {
     any channel: Channel { could_swim(self, self, channel, site) }
   }
 
+  claim @could_bring(site, result)
+
   var pool = @pool(site)
-  for place in @joined_to(site) {
+  places = @joined_to(site)
+
+  // The claim adds up over the channels, where the code lists the places that they lead to.
+  prove places.sum(each => @fish_from(each))
+    == Channel.all.sum(channel => @fish_from(@source(channel, site)))
+  prove places.sum(each => @larvae_from(each))
+    == Channel.all.sum(channel => @larvae_from(@source(channel, site)))
+  for done, place in places {
+    invariant pool.fish <= @pool(site).fish + places[..done].sum(each => @fish_from(each))
+    invariant pool.larvae <= @pool(site).larvae + places[..done].sum(each => @larvae_from(each))
+
     has_fish = match place {
       :creek => true
       :pool(other) => @pool(other).fish > 0

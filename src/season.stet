@@ -3,7 +3,7 @@ import random
 import ./algae { Algae }
 import ./brood { Brood }
 import ./feeding { feed_pools }
-import ./marsh { Channel, Marsh, Site, fish_came_by_water }
+import ./marsh { Channel, Marsh, Site, fish_came_by_water, has_same_flood, was_dammed, was_dug }
 import ./tally { Cause, Tally }
 import ./weather { Outlook, Sky, Weather, season_weeks }
 
@@ -36,6 +36,13 @@ pub type Season {
   claim every brood in @broods { is_ready_to_dry(brood, @marsh) }
   claim every method {
     @eggs_given == old @eggs_given and @eggs_in_hand <= old @eggs_in_hand
+  }
+
+  // A season has two jobs at most, and none comes back. Only a job or a week changes the marsh.
+  claim @jobs_left <= 2 and (@weeks_done < season_weeks or @jobs_left == 0)
+  claim every method { @jobs_left <= old @jobs_left }
+  claim every method {
+    @marsh == old @marsh or @jobs_left < old @jobs_left or @weeks_done > old @weeks_done
   }
 
   // Nothing that the player does changes the weather.
@@ -127,6 +134,7 @@ pub fn Season.lay(edit self, site: Site, clutches: Int) {
   claim fails == ((clutches - 1) * 40 >= old @eggs_in_hand)
   claim if fails { identical(self, old self) }
   claim @weeks_done == old @weeks_done and @marsh == old @marsh and @algae == old @algae
+  claim @jobs_left == old @jobs_left
   claim if succeeds {
     @clutches_in_hand() == (old self).clutches_in_hand() - clutches
       and @broods.size == (old @broods).size + 1
@@ -160,12 +168,40 @@ pub fn Season.refusal(self, job: Job) -> Refusal? {
 
 // Does the job at once, and lets no time pass.
 pub fn Season.work(edit self, job: Job) {
+  // A job is refused just when it can't be done, and then nothing changes.
+  claim fails == not (old self).can_do(job)
+  claim if fails { identical(self, old self) } else { @has_done(old self, job) }
+
   if @refusal(job) is some(reason) { fail reason }
   @jobs_left -= 1
   match job {
     :dig(site) => @marsh.dig(site)
     :dam(channel) => @marsh.dam(channel)
   }
+}
+
+pub spec fn Season.can_do(self, job: Job) -> Bool {
+  @jobs_left > 0 and @weeks_done < 16 and match job {
+    :dig(site) => @marsh.pool(site).depth_mm < site.brim_mm
+    :dam(channel) => @marsh.weeks_of_dam(channel) == 0
+  }
+}
+
+// Says whether this is the season that `was` becomes when the job is done. It uses one job, and
+// leaves alone the week, the weather, the luck, the algae, the eggs and the past week's flood.
+pub spec fn Season.has_done(self, was: Season, job: Job) -> Bool {
+  @jobs_left == was.jobs_left - 1
+    and @weeks_done == was.weeks_done
+    and @weather == was.weather
+    and identical(@luck, was.luck)
+    and @algae == was.algae
+    and @eggs_in_hand == was.eggs_in_hand
+    and @broods == was.broods
+    and has_same_flood(was.marsh, @marsh)
+    and match job {
+      :dig(site) => was_dug(was.marsh, @marsh, site)
+      :dam(channel) => was_dammed(was.marsh, @marsh, channel)
+    }
 }
 
 // Returns the last week that the channel's dam will stand.
@@ -181,6 +217,9 @@ pub fn Season.pass_week(edit self) {
   // Eggs stay in hand until the last week for laying has passed.
   claim if @weeks_done < last_laying_week { @eggs_in_hand == old @eggs_in_hand }
 
+  // Jobs stay in hand until the season ends.
+  claim if not @is_over() { @jobs_left == old @jobs_left }
+
   // The water, the floods and the predators follow the week's sky, whatever has been laid.
   claim @marsh == (old @marsh).after(@weather.weeks[old @weeks_done].sky)
 
@@ -189,6 +228,17 @@ pub fn Season.pass_week(edit self) {
     @broods[at].site == was.site and every cause: Cause {
       count = @broods[at].lost.to(cause) - was.lost.to(cause)
       may_lose(was, count, cause, @marsh, @weeks_done == season_weeks)
+    }
+  }
+
+  // No nest loses eggs by a dammed channel.
+  claim every at, was in old @broods {
+    if @broods[at].lost.to(:washed_away) > was.lost.to(:washed_away) {
+      any channel: Channel {
+        (channel.upper == was.site or channel.lower == :pool(was.site))
+          and @marsh.is_open(channel)
+          and not (old @marsh).is_dammed(channel)
+      }
     }
   }
 

@@ -33,9 +33,9 @@ pub fn Session.answer(edit self, line: Str) -> List<Text> uses nothing {
     if (old self).is_idle(order) { identical(self, old self) }
   }
 
-  // Any other order to lay is carried out as it was given.
+  // Any other order to lay, dig or dam is carried out as it was given.
   claim every command.parse returned order {
-    if not (old self).is_idle(order) { @has_obeyed_lay(old self, order) }
+    if not (old self).is_idle(order) { @has_obeyed(old self, order) }
   }
 
   order = command.parse(line) catch mistake { return ["{mistake.message}"] }
@@ -49,16 +49,17 @@ spec fn Session.is_idle(self, order: Command) -> Bool {
   match order {
     :look | :ledger | :history | :map | :rules | :help => true
     :lay(_, clutches) => (clutches - 1) * 40 >= @game.season.eggs_in_hand
-    :work(job) => @game.season.refusal(job) is not none
+    :work(job) => not @game.season.can_do(job)
     :next(_) | :quit => false
   }
 }
 
 // Says whether an order to lay has made one more brood, of its clutches and in its pool, and let no
-// time pass.
-spec fn Session.has_obeyed_lay(self, was: Session, order: Command) -> Bool {
-  :lay(site, clutches) = order else return true
+// time pass, or a job has been done as it was named.
+spec fn Session.has_obeyed(self, was: Session, order: Command) -> Bool {
   (before, now) = (was.game.season, @game.season)
+  if order is :work(job) { return now.has_done(before, job) }
+  :lay(site, clutches) = order else return true
   brood = now.broods.last() else return false
   brood.site == site
     and brood.eggs == min(clutches * 40, before.eggs_in_hand)
@@ -76,7 +77,7 @@ fn Session.obey(edit self, order: Command) -> List<Text> {
   claim if (old self).is_idle(order) {
     identical(self, old self)
   } else {
-    @has_obeyed_lay(old self, order)
+    @has_obeyed(old self, order)
   }
 
   match order {
