@@ -275,12 +275,18 @@ pub fn Marsh.pass_week(edit self, sky: Sky) {
   // Predators set out from where they were before the flood, so they cross one channel a week.
   before = @after_rain(sky)
   self = Marsh { ..before, pools: arrays.map(Site.all, site => before.after_flood(site)) }
+  prove every site: Site { @pool(site).depth_mm == before.pool(site).depth_mm }
+  prove fish_came_by_water(before, self)
 }
 
 // Returns the marsh a week later, before any predator has crossed a channel.
 fn Marsh.after_rain(self, sky: Sky) -> Marsh {
   claim every site: Site {
     if @pool(site).depth_mm > site.loss_mm { result.pool(site).depth_mm > 0 }
+  }
+
+  claim every site: Site {
+    if result.pool(site).depth_mm > 0 { result.pool(site).fish == @pool(site).fish }
   }
 
   Marsh {
