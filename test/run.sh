@@ -41,3 +41,14 @@ done
 { printf '\377\000\n'; head -c 20000000 /dev/zero | tr '\0' x; printf '\nquit\n'; } \
   | "$PROGRAM" --seed 1 > game
 test "$(grep -c "isn't a command" game)" = 2
+
+# So are very long jobs, and of 100,000 more only two are done.
+{
+  for start in 'dig ' 'dam lily '; do
+    printf %s "$start"; head -c 20000000 /dev/zero | tr '\0' x; echo
+  done
+  yes 'dig lily' | head -n 100000
+} | "$PROGRAM" --seed 1 > game
+test "$(grep -c '^Name ' game)" = 2
+test "$(grep -c '^Dug: ' game)" = 2
+test "$(grep -c 'no jobs left' game)" = 99998
