@@ -71,6 +71,14 @@ The proofs stop at the game's state. Reading orders, and all that's printed, are
 - **Laying.** An order to lay is refused exactly when it asks for more clutches than are in hand,
   and then it changes nothing. Otherwise it uses just that many, and all of their eggs go into one
   new brood in the pool that was chosen.
+- **Jobs.** Each new year has two, and nothing else brings any. A job is refused exactly when none
+  is left, the season is over, the pool is at its brim, or the channel's dam will stand in the
+  coming week. Otherwise it uses one, and adds 10 cm to the chosen pool, up to its brim, or dams the
+  chosen channel for two weeks. It leaves alone the rest of the marsh, the week, the weather, the
+  luck, the algae, the broods and the past week's flood. Which refusal is given is only tested.
+- **Dams.** No flood joins a dammed channel. In a week's flood, a pool gains no more fish or larvae
+  than its other open channels can bring, and a nest loses eggs only if one of those is open. A dam
+  has a week less to stand after each week, and none lasts into the next season.
 - **Next year.** A new season has just the eggs of the last one's frogs: one for each frog, and one
   more for each 150 mg that it weighed over 200. So a bigger frog is never good for fewer.
 - **Cannibals.** A tadpole swallows only one of at most a third of its weight at that moment. It
@@ -82,11 +90,11 @@ The proofs stop at the game's state. Reading orders, and all that's printed, are
   or the dry season took one that could have been the eater. It also doesn't limit how many are
   lost. The rule above is still proved of the hunt then, but the whole week is only tested.
 - **Weather.** Each year's outlook, skies and forecasts depend only on the seed and the year. The
-  water, floods and predators follow from the skies, in each week and across the dry season,
-  whatever has been laid. The code that answers orders can't read a clock or any chance but the
-  seed's.
+  water, floods and predators follow from the skies and the jobs, in each week and across the dry
+  season, whatever has been laid. The code that answers orders can't read a clock or any chance but
+  the seed's.
 - **Orders that change nothing.** `look`, `ledger`, `history`, `map`, `rules`, `help`, a line that
-  isn't understood and a refused `lay` each leave the whole game exactly as it was.
+  isn't understood and a refused `lay`, `dig` or `dam` each leave the whole game exactly as it was.
 
 ## What's only tested
 - What the weather is like, that two seeds keep the weather that they have now, and that a seed
@@ -99,11 +107,13 @@ The proofs stop at the game's state. Reading orders, and all that's printed, are
   and checks the printed ledgers and frog weights. src/floods.tests checks, in 40 games, that each
   arrival of fish is printed, with a flood that joins that pool to the creek or to one with fish.
   src/report.tests reads each brood's and each pool's figures back from 20 seasons of reports.
+  src/jobs.tests checks the answers to random jobs, and the reports of jobs and dams, in 40 games.
+  src/transcripts/ has eight games with jobs, which have to be printed exactly.
 - The `map` and `rules` pages. The drawing is compared with the real channels, and each figure in
   the rules is measured in the game. The rules have to warn of every cause of loss. The pools'
   descriptions are checked only where they name a flood or say that fish can't come.
-- The balance. In src/balance.tests, laying in one pool never wins, dealing the clutches around
-  blindly sometimes does, and choosing with care usually does.
+- The balance, in games without jobs. In src/balance.tests, laying in one pool never wins, dealing
+  the clutches around blindly sometimes does, and choosing with care usually does.
 
 Indexes and arithmetic that aren't proved safe are checked at run time. The proofs don't rule out
 such a check failing.
