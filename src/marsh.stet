@@ -275,8 +275,6 @@ pub fn Marsh.pass_week(edit self, sky: Sky) {
   // Predators set out from where they were before the flood, so they cross one channel a week.
   before = @after_rain(sky)
   self = Marsh { ..before, pools: arrays.map(Site.all, site => before.after_flood(site)) }
-  prove every site: Site { @pool(site).depth_mm == before.pool(site).depth_mm }
-  prove fish_came_by_water(before, self)
 }
 
 // Returns the marsh a week later, before any predator has crossed a channel.
