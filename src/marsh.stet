@@ -1,5 +1,4 @@
 // The pools: their water, the floods and dams between them, and the predators that they collect.
-import arrays
 import ./weather { Sky }
 
 // A pool rises by `runoff` times the rainfall, up to its brim, and falls by loss_mm every week.
@@ -274,7 +273,9 @@ pub fn Marsh.pass_week(edit self, sky: Sky) {
 
   // Predators set out from where they were before the flood, so they cross one channel a week.
   before = @after_rain(sky)
-  self = Marsh { ..before, pools: arrays.map(Site.all, site => before.after_flood(site)) }
+  var pools = before.pools
+  for site in Site.all { pools[Int(site)] = before.after_flood(site) }
+  self = Marsh { ..before, pools }
 }
 
 // Returns the marsh a week later, before any predator has crossed a channel.
@@ -287,11 +288,10 @@ fn Marsh.after_rain(self, sky: Sky) -> Marsh {
     if result.pool(site).depth_mm > 0 { result.pool(site).fish == @pool(site).fish }
   }
 
-  Marsh {
-    pools: arrays.map(Site.all, site => after_week(@pool(site), site, sky)),
-    dams: arrays.map(@dams, dam => dam.after_week()),
-    soak_mm: @soak_mm / 2 + sky.rain_mm,
-  }
+  var pools = @pools, dams = @dams
+  for site in Site.all { pools[Int(site)] = after_week(@pool(site), site, sky) }
+  for edit dam in dams { dam = dam.after_week() }
+  Marsh { pools, dams, soak_mm: @soak_mm / 2 + sky.rain_mm }
 }
 
 // Says whether the pool has no more predators than the site has now, with those that its open
