@@ -1,6 +1,10 @@
 # Notes
 
 ## Open questions about the spec
+- Should a call bring out tadpoles under 200 mg? The ticket for `call` asks for all of a pool's
+  tadpoles, but the spec says that none becomes a frog below the minimum size (rule 2), and the
+  ticket doesn't lift that. So those under 200 mg stay in the water, unharmed, and the answer counts
+  only those that left. If all are too small, it's `No frogs come out of Lily.`
 - The spec gives no goal. A game is won as soon as a year's frogs will lay 40 clutches. Otherwise it
   ends after seven rainy seasons, or when a season leaves no frogs.
 - It doesn't say whether adults live on. They breed once, so next year's eggs come only from this
@@ -12,7 +16,7 @@
 
 ## Rules that must always hold
 1. Every egg is accounted for: it's living, or lost to a named cause.
-2. No tadpole becomes a frog below the minimum size, however fast its pool dries.
+2. No tadpole becomes a frog below the minimum size, however fast its pool dries, even if it's called.
 3. Fish reach a new pool only through connected water.
 4. I can't lay more clutches than the season gave me, and a refused order costs me nothing.
 5. Next year's eggs come from this year's frogs, and a bigger frog never leaves fewer.
@@ -22,6 +26,9 @@
 8. Water and predators follow from the skies and my jobs, and never from what I lay.
 9. No fish or larva crosses a dammed channel, and no nest loses eggs by it.
 10. I never get more than two jobs in a season, and a refused or mistaken one changes nothing.
+11. A call loses no tadpole, and changes nobody's weight.
+12. A call leaves alone the other pools, the water, the algae, the predators, my jobs and the
+    weather.
 
 ## Other rules
 The game's `rules` and `map` pages, in src/guide.stet, give the rules of the marsh and their figures.
@@ -59,3 +66,10 @@ Beyond those:
   news of fish, each dam that kept a channel closed is said to hold, even in a week that slips by.
 - After a job, `look` shows the pools, jobs and dams as they now are, and the past week's news as it
   happened. The forecast and its flood warning ignore dams.
+- A call takes no time and no job, and there's no limit on calls. It brings out the pool's tadpoles
+  of 200 mg or more, from every brood, as frogs that count like any others. Eggs stay in their foam.
+- A call that brings out no frogs, as between seasons, changes nothing. The usual prompt follows.
+- After a call, `look` counts its frogs in with those that left in the past week. The next report
+  doesn't count them again, and leaves out a brood that the call emptied.
+- If a call leaves no eggs or tadpoles, the next week is still reported in full before the season
+  slips by.
