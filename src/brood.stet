@@ -97,10 +97,21 @@ pub fn Brood.leave_water(edit self, weeks_of_water: Int) {
     @tadpoles.has(tadpole) or @frogs_mg[(old @frogs_mg).size..].has(tadpole.weight_mg)
   }
 
-  needed_mg = leaving_weight_mg(weeks_of_water)
+  _ = @send_ashore(leaving_weight_mg(weeks_of_water))
+}
+
+// Every tadpole that's big enough to be a frog becomes one now. Returns the new frogs' weights.
+pub fn Brood.call(edit self) -> List<Size> { @send_ashore(min_frog_mg) }
+
+// The tadpoles of this weight or more become frogs. Returns their weights.
+fn Brood.send_ashore(edit self, needed_mg: Int) -> List<Size> {
+  proved require needed_mg >= min_frog_mg
+
   leaving = @tadpoles.filter(tadpole => tadpole.weight_mg >= needed_mg)
-  @frogs_mg.append(leaving.map(tadpole => tadpole.weight_mg))
+  weights_mg = leaving.map(tadpole => tadpole.weight_mg)
+  @frogs_mg.extend(weights_mg)
   @tadpoles.retain(tadpole => tadpole.weight_mg < needed_mg)
+  weights_mg
 }
 
 // A flood carries off half of the eggs that are still in their nests.

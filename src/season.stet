@@ -209,6 +209,17 @@ pub fn Season.last_week_of_dam(self, channel: Channel) -> Int {
   min(@weeks_done + @marsh.weeks_of_dam(channel), season_weeks)
 }
 
+// Calls the pool's tadpoles ashore at once, and returns the weights of the new frogs. Those that
+// are too small to be frogs stay in the water.
+pub fn Season.call(edit self, site: Site) -> List<Size> {
+  var frogs_mg = List<Size>()
+  for edit brood in @broods {
+    if brood.site == site { frogs_mg.append(brood.call()) }
+  }
+
+  frogs_mg
+}
+
 pub fn Season.pass_week(edit self) {
   require not @is_over()
 

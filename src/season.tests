@@ -91,12 +91,16 @@ test "a shrinking pool hurries its tadpoles out undersized" {
   expect frogs.any(weight => weight < 350)
 }
 
+fn brood_weighing(site: Site, weights_mg: List<Size>) -> Brood {
+  var brood = Brood(site, weights_mg.size), luck = random.new(1)
+  brood.hatch(edit luck)
+  brood.settle(weights_mg.map(weight_mg => Fate.lives(Tadpole { weight_mg, vigor: 100 })))
+  brood
+}
+
 // Returns which of six tadpoles leave the pool as it is when a game opens.
 fn leavers(site: Site, weeks_left: Int) -> List<Size> {
-  var brood = Brood(site, 6), luck = random.new(1)
-  brood.hatch(edit luck)
-  weights_mg: List<Size> = [199, 200, 349, 350, 499, 500]
-  brood.settle(weights_mg.map(weight_mg => Fate.lives(Tadpole { weight_mg, vigor: 100 })))
+  var brood = brood_weighing(site, [199, 200, 349, 350, 499, 500]), luck = random.new(1)
   end_week(edit brood, Marsh(), weeks_left, edit luck)
   brood.frogs_mg
 }
@@ -209,4 +213,37 @@ test "dams save a nest only if they close each flooded channel of its pool" {
   season.work(:dam(:lily_oxbow))
   season.pass_week()
   expect season.broods.map(brood => brood.lost.to(:washed_away)) == [0, 0, 20, 20]
+}
+
+test "a call brings out a tadpole of 200 mg, and leaves one of 199 mg in the water" {
+  var brood = brood_weighing(:lily, [482, 199, 200, 15, 200])
+  expect brood.call() == [482, 200, 200]
+  expect brood.call() == []
+  expect brood.frogs_mg == [482, 200, 200]
+  expect brood.tadpoles.map(tadpole => tadpole.weight_mg) == [199, 15]
+}
+
+test "a call reaches each brood of its pool, but not a nest or another pool" {
+  var season = season_with([:rain])
+  for site in [Site.claypan, :rut, :claypan] { season.lay(site, 1) }
+  pass_weeks(edit season, 4)
+  season.lay(:claypan, 1)
+  before = copy season
+  frogs_mg = season.call(:claypan)
+  expect season.ledger().frogs == before.ledger().frogs + frogs_mg.size
+  expect List.filled_by(4, at => season.broods[at] == before.broods[at])
+    == [false, true, false, true]
+  expect season.jobs_left == 2 and season.weeks_done == 4
+}
+
+test "a call saves tadpoles from the fish that a flood is about to bring" {
+  var season = season_with([:rain, :showers, :showers, :showers, :rain, :rain, :storm], eggs: 40)
+  season.lay(:lily, 1)
+  pass_weeks(edit season, 6)
+  var called = copy season
+  _ = called.call(:lily)
+  pass_weeks(edit season, 10)
+  pass_weeks(edit called, 10)
+  expect called.ledger().lost.to(:fish) == 0 < season.ledger().lost.to(:fish)
+  expect called.ledger().frogs > season.ledger().frogs
 }
