@@ -5,6 +5,7 @@ import ./season { Job }
 pub type Command =
   | lay(Site, clutches: Count)
   | work(Job)
+  | call(Site)
   | next(weeks: Count)
   | look
   | ledger
@@ -22,6 +23,7 @@ pub table Mistake | message: Str {
   bad_count       | "A count has to be a whole number, 1 or more."
   bad_dig         | "Name one pool, as in: dig claypan"
   bad_dam         | "Name both ends of one channel, as in: dam lily oxbow"
+  bad_call        | "Name one pool, as in: call lily"
 }
 
 // An empty line passes one week.
@@ -37,6 +39,8 @@ pub fn parse(line: Str) -> Command {
     ["dig", ..] => fail Mistake.bad_dig
     ["dam", one, other] => :work(:dam(find_channel(one, other) else fail Mistake.bad_dam))
     ["dam", ..] => fail Mistake.bad_dam
+    ["call", pool] => :call(find_site(pool) else fail Mistake.bad_call)
+    ["call", ..] => fail Mistake.bad_call
     ["look"] => :look
     ["ledger"] => :ledger
     ["history"] => :history

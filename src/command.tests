@@ -67,3 +67,12 @@ test "any other line that starts with dam is that mistake" {
   )
   expect parse("dam {rest}") fails :bad_dam
 }
+
+test "a call names one pool, and any other line that starts with call is that mistake" {
+  site = each(Site.all)
+  expect parse("CALL {site.title}") == :call(site)
+  expect parse(" call {site.title[..1]} ") == :call(site)
+  expect parse("call {each("", "creek", "cr", "lilys", "lily 2", "lily rut")}") fails :bad_call
+}
+
+expect parse("calls lily") fails :unknown_command

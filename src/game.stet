@@ -114,6 +114,8 @@ pub fn Game.work(edit self, job: Job) {
   @season.work(job)
 }
 
+pub fn Game.call(edit self, site: Site) -> List<Size> { @season.call(site) }
+
 pub fn Game.pass_week(edit self) {
   // It's the same season a week later, so no eggs come back into hand.
   claim @season.weeks_done == (old @season).weeks_done + 1

@@ -115,3 +115,8 @@ test "a dam ends with the season, whose last report has no jobs" with scenarios 
   orders = "next 7\nlay lily 6\nnext 8\ndam lily oxbow\nnext\n"
   expect_transcript("dam_last_week", "--seed 219 --years 1", orders)
 }
+
+test "called frogs are in look and the ledger, and not in the next week's report" with scenarios {
+  orders = "lay lily\nlay sedge 5\nnext 6\ncall lily\nlook\nledger\nnext\n"
+  expect_transcript("call_before_flood", "--seed 2", orders)
+}

@@ -51,6 +51,11 @@ pub fn dug(marsh: Marsh, site: Site) -> Text {
   "Dug: {site.title} has {depth(marsh.pool(site))}, and lasts {lasting(marsh, site)}."
 }
 
+pub fn called(site: Site, frogs_mg: [Size]) -> Text {
+  if frogs_mg.is_empty() { return "No frogs come out of {site.title}." }
+  "Called out of {site.title}: {frogs(frogs_mg)}."
+}
+
 // Returns the line that asks for the player's next order.
 pub fn prompt(season: Season) -> Text {
   forecast = season.forecast() else return "Press Enter to wait for the next rains."
@@ -158,9 +163,8 @@ fn brood_news(number: Int, was: Brood, brood: Brood) -> List<Text> {
   var news = living(brood)
   new_frogs = brood.frogs_mg[was.frogs_mg.size..]
   if not new_frogs.is_empty() {
-    frogs = new_frogs.size.with_noun("frog", "frogs")
     verb = if new_frogs.any(weight_mg => weight_mg < full_frog_mg) { "hurried" } else { "hopped" }
-    news.add(" {frogs} of {prose.weight_range(new_frogs)} {verb} out!")
+    news.add(" {frogs(new_frogs)} {verb} out!")
   }
 
   losses = Cause.all
@@ -172,6 +176,10 @@ fn brood_news(number: Int, was: Brood, brood: Brood) -> List<Text> {
   lost = "Lost: {losses.join(", ")}."
   together = prose.paragraph("{news} {lost}", label)
   if together.size == 1 { together } else { prose.paragraph("{news}\n{lost}", label) }
+}
+
+fn frogs(weights_mg: [Size]) -> Text {
+  "{weights_mg.size.with_noun("frog", "frogs")} of {prose.weight_range(weights_mg)}"
 }
 
 fn living(brood: Brood) -> Text {

@@ -50,7 +50,7 @@ spec fn Session.is_idle(self, order: Command) -> Bool {
     :look | :ledger | :history | :map | :rules | :help => true
     :lay(_, clutches) => (clutches - 1) * 40 >= @game.season.eggs_in_hand
     :work(job) => not @game.season.can_do(job)
-    :next(_) | :quit => false
+    :call(_) | :next(_) | :quit => false
   }
 }
 
@@ -83,6 +83,7 @@ fn Session.obey(edit self, order: Command) -> List<Text> {
   match order {
     :lay(site, clutches) => @lay(site, clutches)
     :work(job) => [@work(job)]
+    :call(site) => [report.called(site, @game.call(site))]
     :next(weeks) => if @game.season.is_over() { @start_next_year() } else { @pass_weeks(weeks) }
     :look => @week_report()
     :ledger => ledger.of_season(@game.season)

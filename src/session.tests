@@ -31,7 +31,17 @@ test "a season's end waits for the player before the next year opens" {
 }
 
 type Few = Int where 1 <= it <= 9
-type Order = lay(Site, Few) | dig(Site) | dam(Channel) | next(Few) | look | ledger | history
+
+type Order =
+  | lay(Site, Few)
+  | dig(Site)
+  | dam(Channel)
+  | call(Site)
+  | next(Few)
+  | look
+  | ledger
+  | history
+
 type Orders = List<Order> where it.size <= 30
 
 test "any orders get an answer that fits an 80-column screen" (seed: Int, orders: Orders) {
@@ -42,6 +52,7 @@ test "any orders get an answer that fits an 80-column screen" (seed: Int, orders
       :lay(site, clutches) => "lay {site.name} {clutches}"
       :dig(site) => "dig {site.name}"
       :dam(channel) => "dam {channel.name.replace("_", " ")}"
+      :call(site) => "call {site.name}"
       :next(weeks) => "next {weeks}"
       :look => "look"
       :ledger => "ledger"
@@ -57,6 +68,7 @@ const idle_lines: List<Text> = [
   "look", "ledger", "history", "map", "rules", "help",
   "hop", "lay creek", "lay rut 0", "next two", "lay rut 99",
   "dig", "dig creek", "dam lily", "dam rut lily",
+  "call", "call creek", "call rut 2", "call oxbow",
 ]
 
 // A year's orders, which lay some clutches at once and some later, and then open the next year.
@@ -82,4 +94,18 @@ test "look repeats the week's report" {
   var session = Session(1, 7)
   report = last_answer(edit session, ["lay lily 3", "next 4", "next"])
   expect last_answer(edit session, ["ledger", "hop", "look"]) == report
+}
+
+test "tadpoles that are too small to be frogs stay in the water when they're called" {
+  var session = Session(2, 7)
+  report = last_answer(edit session, ["lay lily", "lay sedge 5", "next 2", "next"])
+  expect report.contains("#1: 40 tadpoles of 70-148 mg.")
+  expect session.answer("call lily")
+    == ["No frogs come out of Lily.", "", "Week 4 forecast: no rain."]
+  expect last_answer(edit session, ["look"]) == report
+
+  expect last_answer(edit session, ["next"]).contains("#1: 40 tadpoles of 107-267 mg.")
+  expect session.answer("call lily")[0] == "Called out of Lily: 14 frogs of 201-267 mg."
+  expect last_answer(edit session, ["look"])
+    .contains("#1: 26 tadpoles of 107-197 mg. 14 frogs of 201-267 mg hurried out!")
 }
