@@ -120,3 +120,28 @@ test "called frogs are in look and the ledger, and not in the next week's report
   orders = "lay lily\nlay sedge 5\nnext 6\ncall lily\nlook\nledger\nnext\n"
   expect_transcript("call_before_flood", "--seed 2", orders)
 }
+
+test "a call empties both broods of a pool, and a second call finds none" with scenarios {
+  orders = "lay claypan\nlay claypan\nlay lily 4\nnext 5\nCALL C\ncall claypan\nlook\nnext\n"
+  expect_transcript("call_two_broods", "--seed 3", orders)
+}
+
+test "eggs stay in their foam through a call, and hatch as usual" with scenarios {
+  orders = "lay wallow\nnext 5\nlay wallow 2\ncall wal\nlook\nledger\nnext\n"
+  expect_transcript("call_beside_nest", "--seed 2", orders)
+}
+
+test "a last tadpole is called out when no jobs are left" with scenarios {
+  orders = "lay hoofprint\nlay lily 5\ndam lily oxbow\ndig sedge\nnext 5\ncall hoofprint\nlook\n"
+  expect_transcript("call_without_jobs", "--seed 37", orders)
+}
+
+test "the week after the last tadpoles are called is reported in full" with scenarios {
+  orders = "lay hoofprint 5\nlay rut\nnext 5\ncall rut\nnext\ncall rut\nnext\n"
+  expect_transcript("call_last_tadpoles", "--seed 59 --years 2", orders)
+}
+
+test "mistaken calls, and calls to pools without tadpoles, cost nothing" with scenarios {
+  orders = "call\ncall creek\ncall lily 2\ncall lily sedge\ncall oxbow\nlay rut\ncall rut\nledger\n"
+  expect_transcript("call_mistakes", "--seed 11", orders)
+}
