@@ -18,6 +18,7 @@ reads one order from each line, and ends with its input. Nothing is saved.
 | `lay POOL [COUNT]` | Lays clutches in a pool. `l s 2` is short for `lay sedge 2` |
 | `dig POOL` | Uses a job to add 10 cm of water to a pool, up to its brim, even if it's dry |
 | `dam PLACE PLACE` | Uses a job to close the channel between two pools, or Oxbow and `creek`, for the next two weeks |
+| `call POOL` | Calls a pool's tadpoles of 200 mg or more ashore at once, as frogs |
 | `next [WEEKS]`, or an empty line | Lets weeks pass |
 | `look`, `ledger`, `history` | Show this week's pools, this year's eggs, and the years so far |
 | `map`, `rules`, `help` | Explain the pools, the rules and the orders |
@@ -26,6 +27,11 @@ reads one order from each line, and ends with its input. Nothing is saved.
 The frogs have two jobs each season, and unused ones don't carry over. A `dig` or a `dam` uses one
 at once, and takes no time. Dug water is ordinary water, and never raises a flood. No flood joins a
 dammed channel, but a pool's other channels act as usual, and the predators that it has stay.
+
+A `call` takes no time and no job, and you can give as many as you like. It's a way to settle for
+smaller frogs before the fish come. They keep the weight that they had as tadpoles, and count like
+any others. No frog can weigh less than 200 mg, so smaller tadpoles stay in the water, as eggs stay
+in their foam.
 
 For example,
 

@@ -24,6 +24,7 @@ pub const help = """
   lay POOL [COUNT]   lay a clutch in a pool, or several ("l s 2" will do)
   dig POOL           use a job to add water to a pool
   dam PLACE PLACE    use a job to close a channel ("dam oxbow creek")
+  call POOL          call a pool's tadpoles ashore, if they're big enough
   next [WEEKS]       let a week pass, or several (so does an empty line)
   look               show this week's report again
   ledger             show what has become of this year's eggs
@@ -93,5 +94,9 @@ pub fn rules() -> Text {
                season ends. No flood joins it, so nothing swims through it and no
                nest loses eggs by it. A pool's other channels flood as usual, and
                its predators stay. The forecast's flood warning ignores dams.
+    Calling    A call brings a pool's tadpoles of {min_frog_mg} mg or more ashore at once,
+               as frogs of the weight that they have now. Smaller ones stay in the
+               water, and eggs in their foam. A call takes no time and uses no
+               job, and you can give as many as you like.
     """
 }

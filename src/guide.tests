@@ -97,3 +97,4 @@ test "the map says that Oxbow can dry, and doesn't blame it on a drought" {
 }
 
 expect help.contains("dig POOL") and help.contains("dam PLACE PLACE")
+expect help.contains("call POOL")

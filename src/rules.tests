@@ -1,5 +1,6 @@
 // Measures each figure of the rules page in the game itself, and expects the page to give it.
 import random
+import ./brood { Brood }
 import ./game { eggs_from_frog }
 import ./guide
 import ./helpers { pass_weeks, season_with }
@@ -170,4 +171,12 @@ test "the rules give a season's jobs, the water that a dig adds, and the time th
   season.pass_week()
   weeks = weeks_until(season, later => later.marsh.is_open(:lily_oxbow))
   expect_rule("closes one channel for the next {in_words(weeks)} weeks,")
+}
+
+test "the rules give the weight at which a tadpole can be called ashore" {
+  var brood = Brood(:lily, 600), luck = random.new(1)
+  brood.hatch(edit luck)
+  brood.settle(List.filled_by(600, weight_mg => Fate.lives(Tadpole { weight_mg, vigor: 100 })))
+  lightest_mg = brood.call().min() else panic("some are big enough")
+  expect_rule("A call brings a pool's tadpoles of {lightest_mg} mg or more ashore")
 }
