@@ -1,0 +1,106 @@
+// Plays games with calls at random, and checks what they print against a plain record of the frogs.
+import random
+import ./brood { Brood }
+import ./marsh { Site }
+import ./report
+import ./session { Session }
+
+// What the player has been told of this season's frogs.
+data Record { frogs: Int = 0, this_week: Int = 0 }
+
+// Returns how many frogs a report says have left the water.
+fn frogs_in(lines: [Text]) -> Int {
+  text = lines.join(" ")
+  words = text.words().list()
+  var frogs = 0
+  for at, word in words {
+    if word is "frog" | "frogs" and words[at + 1] == "of" {
+      frogs += words[at - 1].to_int() else panic("a count comes before its noun")
+    }
+  }
+
+  frogs
+}
+
+// Returns the weights of the brood's tadpoles and frogs together, from the lightest.
+fn weights_in(brood: Brood) -> List<Size> {
+  (brood.tadpoles.map(tadpole => tadpole.weight_mg) + brood.frogs_mg).sorted()
+}
+
+// Returns the answer that a call should get, if it brings out frogs of these weights.
+fn answer_for(site: Site, weights_mg: [Size]) -> Text {
+  low = weights_mg.min() else return "No frogs come out of {site.title}."
+  high = weights_mg.max() else panic("there's a lightest")
+  noun = if weights_mg.size == 1 { "frog" } else { "frogs" }
+  range = if low == high { "{low}" } else { "{low}-{high}" }
+  "Called out of {site.title}: {weights_mg.size} {noun} of {range} mg."
+}
+
+// Checks the call, and says whether it brought out some tadpoles and left others.
+fn call(edit session: Session, edit record: Record, site: Site) -> Bool {
+  before = copy session.game.season
+  tadpoles_mg = before.broods
+    .filter(brood => brood.site == site)
+    .flat_map(brood => brood.tadpoles.map(tadpole => tadpole.weight_mg))
+  called_mg = tadpoles_mg.filter(weight_mg => weight_mg >= 200)
+  expect session.answer("call {site.name}")
+    == [answer_for(site, called_mg), "", report.prompt(before)]
+
+  after = copy session.game.season
+  expect (after.marsh, after.algae, after.jobs_left)
+    == (before.marsh, before.algae, before.jobs_left)
+  for at, was in before.broods {
+    now = after.broods[at]
+    expect (weights_in(now), now.eggs, now.lost) == (weights_in(was), was.eggs, was.lost)
+    expect now.frogs_mg.all(weight_mg => weight_mg >= 200)
+    expect was.site == site or now == was
+  }
+
+  record.frogs += called_mg.size
+  record.this_week += called_mg.size
+  expect frogs_in(session.answer("look")) == record.this_week
+  0 < called_mg.size < tadpoles_mg.size
+}
+
+// Checks that the next report has just the broods that are in the water, and just its own frogs.
+fn pass_week(edit session: Session, edit record: Record) {
+  before = copy session.game.season
+  lines = session.answer("next")
+  expect lines[1].starts_with("-- Week {before.weeks_done + 1} of 16")
+  for at, brood in before.broods {
+    expect lines.any(line => line.starts_with("  #{at + 1}: ")) == brood.is_in_water()
+  }
+
+  record.this_week = frogs_in(lines)
+  record.frogs += record.this_week
+  expect session.game.season.ledger().frogs == record.frogs
+
+  // A week that slips by has no frogs.
+  if session.game.season.weeks_done > before.weeks_done + 1 { record.this_week = 0 }
+}
+
+test "each called frog is announced, shown by look, and counted once, year after year" {
+  set_time_limit(120s)
+
+  var partial_calls = 0
+  for seed in 0..30 {
+    var session = Session(seed, 3), record = Record {}, choices = random.new(seed)
+    while not session.is_over() {
+      while choices.chance(0.6) {
+        site = Site.all[choices.below(Site.all.size)]
+        if call(edit session, edit record, site) { partial_calls += 1 }
+      }
+
+      if session.game.season.is_over() {
+        expect session.game.results().last()?.frogs == record.frogs
+        record = Record {}
+        _ = session.answer("next")
+      } else {
+        for _ in 0..2 { _ = session.answer("lay {Site.all[choices.below(6)].name}") }
+        pass_week(edit session, edit record)
+      }
+    }
+  }
+
+  expect partial_calls > 20
+}
