@@ -101,7 +101,38 @@ pub fn Brood.leave_water(edit self, weeks_of_water: Int) {
 }
 
 // Every tadpole that's big enough to be a frog becomes one now. Returns the new frogs' weights.
-pub fn Brood.call(edit self) -> List<Size> { @send_ashore(min_frog_mg) }
+pub fn Brood.call(edit self) -> List<Size> {
+  claim @was_called(old self) and result == (old self).callable_mg()
+
+  // A call loses nobody, and changes nobody's weight.
+  claim @has_same_young(old self)
+
+  @send_ashore(min_frog_mg)
+}
+
+// Returns the weights of the tadpoles that are big enough to be frogs.
+pub spec fn Brood.callable_mg(self) -> [Size] {
+  @tadpoles.filter(tadpole => tadpole.weight_mg >= 200).map(tadpole => tadpole.weight_mg)
+}
+
+// Says whether this is the brood that `was` becomes when it's called. Only its tadpoles and its
+// frogs change.
+pub spec fn Brood.was_called(self, was: Brood) -> Bool {
+  @frogs_mg == was.frogs_mg + was.callable_mg()
+    and @tadpoles == was.tadpoles.filter(tadpole => tadpole.weight_mg < 200)
+    and (@site, @laid, @eggs, @dry_weeks) == (was.site, was.laid, was.eggs, was.dry_weeks)
+    and @lost == was.lost
+}
+
+// Says whether it has as many young of each weight as `was`, whether they're tadpoles or frogs.
+pub spec fn Brood.has_same_young(self, was: Brood) -> Bool {
+  every weight_mg: Size { @young_of(weight_mg) == was.young_of(weight_mg) }
+}
+
+spec fn Brood.young_of(self, weight_mg: Size) -> Int {
+  @tadpoles.count(tadpole => tadpole.weight_mg == weight_mg)
+    + @frogs_mg.count(frog_mg => frog_mg == weight_mg)
+}
 
 // The tadpoles of this weight or more become frogs. Returns their weights.
 fn Brood.send_ashore(edit self, needed_mg: Int) -> List<Size> {

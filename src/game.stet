@@ -1,7 +1,7 @@
 // The years of a game: each season's frogs lay the next season's eggs.
 import ./brood { Brood }
 import ./marsh { Channel, Marsh, Site, fish_came_by_water }
-import ./season { Job, Season, clutches_of }
+import ./season { Job, Season, callable_in, clutches_of }
 import ./streams
 import ./tadpole { min_frog_mg }
 import ./weather { Outlook }
@@ -114,7 +114,12 @@ pub fn Game.work(edit self, job: Job) {
   @season.work(job)
 }
 
-pub fn Game.call(edit self, site: Site) -> List<Size> { @season.call(site) }
+pub fn Game.call(edit self, site: Site) -> List<Size> {
+  claim @season.has_called(old @season, site) and result == callable_in(site, (old @season).broods)
+  claim if not (old @season).can_call(site) { identical(self, old self) }
+
+  @season.call(site)
+}
 
 pub fn Game.pass_week(edit self) {
   // It's the same season a week later, so no eggs come back into hand.

@@ -27,13 +27,14 @@ pub fn Session.opening(self) -> List<Text> uses nothing {
 pub fn Session.answer(edit self, line: Str) -> List<Text> uses nothing {
   require not @is_over()
 
-  // A mistake, a question and a refused order each leave the whole game as it was.
+  // A mistake, a question, a refused order and a call that brings out no frogs each leave the whole
+  // game as it was.
   claim if command.parse failed _ { identical(self, old self) }
   claim every command.parse returned order {
     if (old self).is_idle(order) { identical(self, old self) }
   }
 
-  // Any other order to lay, dig or dam is carried out as it was given.
+  // Any other order to lay, dig, dam or call is carried out as it was given.
   claim every command.parse returned order {
     if not (old self).is_idle(order) { @has_obeyed(old self, order) }
   }
@@ -44,21 +45,23 @@ pub fn Session.answer(edit self, line: Str) -> List<Text> uses nothing {
 }
 
 // Says whether the order only asks to see something, or asks for more clutches than are in hand, or
-// for a job that can't be done.
+// for a job that can't be done, or calls a pool with no tadpole that's big enough to be a frog.
 spec fn Session.is_idle(self, order: Command) -> Bool {
   match order {
     :look | :ledger | :history | :map | :rules | :help => true
     :lay(_, clutches) => (clutches - 1) * 40 >= @game.season.eggs_in_hand
     :work(job) => not @game.season.can_do(job)
-    :call(_) | :next(_) | :quit => false
+    :call(site) => not @game.season.can_call(site)
+    :next(_) | :quit => false
   }
 }
 
 // Says whether an order to lay has made one more brood, of its clutches and in its pool, and let no
-// time pass, or a job has been done as it was named.
+// time pass, or a job has been done or a pool called as it was named.
 spec fn Session.has_obeyed(self, was: Session, order: Command) -> Bool {
   (before, now) = (was.game.season, @game.season)
   if order is :work(job) { return now.has_done(before, job) }
+  if order is :call(pool) { return now.has_called(before, pool) }
   :lay(site, clutches) = order else return true
   brood = now.broods.last() else return false
   brood.site == site
