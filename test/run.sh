@@ -10,8 +10,17 @@ for year in $(seq 20); do
   printf 'next 16\n\n'
 done > orders
 
-for seed in $(seq 30); do
-  "$PROGRAM" --seed "$seed" --years 20 < orders > game
+# These deal the same way, and call three of the pools every week.
+for week in $(seq 340); do
+  for round in $(seq 7); do printf 'lay %s\n' hoofprint rut claypan wallow sedge lily; done
+  printf 'call %s\n' rut sedge lily
+  echo next
+done > calls
+
+# Plays this seed with the orders on standard input.
+audit() {
+  seed=$1
+  "$PROGRAM" --seed "$seed" --years 20 > game
   tail -n 1 game | grep -q "use --seed $seed"
   tr -d , < game | awk -v seed="$seed" '
     function fail(why) { print "seed " seed ", line " NR ": " why; exit 1 }
@@ -27,7 +36,7 @@ for seed in $(seq 30); do
       if (frogs != 0) fail("the weekly reports and the ledger disagree on the frogs")
     }
 
-    / out!/ {
+    / out!|^Called out of/ {
       for (at = 1; at <= NF; at++) if ($at ~ /^frogs?$/) {
         frogs += $(at - 1)
         if ($(at + 2) + 0 < 200) fail("a frog is under 200 mg")
@@ -35,6 +44,12 @@ for seed in $(seq 30); do
     }
     length > 79 { fail("the line is too wide") }
   '
+}
+
+for seed in $(seq 30); do
+  audit "$seed" < orders
+  audit "$seed" < calls
+  grep -q '^Called out of' game
 done
 
 # Bytes that aren't text, and a very long line, are only mistakes.
@@ -52,3 +67,12 @@ test "$(grep -c "isn't a command" game)" = 2
 test "$(grep -c '^Name ' game)" = 2
 test "$(grep -c '^Dug: ' game)" = 2
 test "$(grep -c 'no jobs left' game)" = 99998
+
+# A very long call is a mistake too, and of 100,000 more only the first brings out any frogs.
+{
+  printf 'lay lily\nlay sedge 5\nnext 6\ncall '; head -c 20000000 /dev/zero | tr '\0' x; echo
+  yes 'call sedge' | head -n 100000
+} | "$PROGRAM" --seed 2 > game
+test "$(grep -c '^Name one pool, as in: call lily' game)" = 1
+test "$(grep -c '^Called out of Sedge' game)" = 1
+test "$(grep -c '^No frogs come out of Sedge' game)" = 99999
