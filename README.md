@@ -85,6 +85,11 @@ The proofs stop at the game's state. Reading orders, and all that's printed, are
 - **Dams.** No flood joins a dammed channel. In a week's flood, a pool gains no more fish or larvae
   than its other open channels can bring, and a nest loses eggs only if one of those is open. A dam
   has a week less to stand after each week, and none lasts into the next season.
+- **Calls.** A call turns just the chosen pool's tadpoles of 200 mg or more into frogs, in every
+  brood, and smaller ones stay as they were. Each brood has as many young of each weight as before,
+  so none is lost or changes weight. It leaves alone the nests, the other pools' broods, the water,
+  the algae, the predators, the jobs, the dams, the week, the weather and the luck. Its answer, and
+  how the reports count called frogs, are only tested.
 - **Next year.** A new season has just the eggs of the last one's frogs: one for each frog, and one
   more for each 150 mg that it weighed over 200. So a bigger frog is never good for fewer.
 - **Cannibals.** A tadpole swallows only one of at most a third of its weight at that moment. It
@@ -100,7 +105,8 @@ The proofs stop at the game's state. Reading orders, and all that's printed, are
   season, whatever has been laid. The code that answers orders can't read a clock or any chance but
   the seed's.
 - **Orders that change nothing.** `look`, `ledger`, `history`, `map`, `rules`, `help`, a line that
-  isn't understood and a refused `lay`, `dig` or `dam` each leave the whole game exactly as it was.
+  isn't understood, a refused `lay`, `dig` or `dam`, and a `call` to a pool with no tadpole of 200
+  mg or more each leave the whole game exactly as it was.
 
 ## What's only tested
 - What the weather is like, that two seeds keep the weather that they have now, and that a seed
@@ -114,12 +120,13 @@ The proofs stop at the game's state. Reading orders, and all that's printed, are
   arrival of fish is printed, with a flood that joins that pool to the creek or to one with fish.
   src/report.tests reads each brood's and each pool's figures back from 20 seasons of reports.
   src/jobs.tests checks the answers to random jobs, and the reports of jobs and dams, in 40 games.
-  src/transcripts/ has eight games with jobs, which have to be printed exactly.
+  src/calls.tests checks the answers to random calls, and that each frog is counted once, in 30.
+  src/transcripts/ has eight games with jobs and six with calls, which have to be printed exactly.
 - The `map` and `rules` pages. The drawing is compared with the real channels, and each figure in
   the rules is measured in the game. The rules have to warn of every cause of loss. The pools'
   descriptions are checked only where they name a flood or say that fish can't come.
-- The balance, in games without jobs. In src/balance.tests, laying in one pool never wins, dealing
-  the clutches around blindly sometimes does, and choosing with care usually does.
+- The balance, in games without jobs or calls. In src/balance.tests, laying in one pool never wins,
+  dealing the clutches around blindly sometimes does, and choosing with care usually does.
 
 Indexes and arithmetic that aren't proved safe are checked at run time. The proofs don't rule out
 such a check failing.
