@@ -57,7 +57,8 @@ ends with this report:
     Week 6 forecast: steady rain.
 
 ## What's proved
-The proofs stop at the game's state. Reading orders, and all that's printed, are only tested.
+These rules are proved of the figures that the game keeps. Reading your orders, and printing its
+reports, ledgers and answers, are only tested.
 
 - **Eggs.** Every egg that a season gives is in hand, in a nest, a tadpole, a frog, or lost to a
   named cause, and the ledger counts each under that heading. When the season ends, each is a frog
@@ -81,25 +82,23 @@ The proofs stop at the game's state. Reading orders, and all that's printed, are
   is left, the season is over, the pool is at its brim, or the channel's dam will stand in the
   coming week. Otherwise it uses one, and adds 10 cm to the chosen pool, up to its brim, or dams the
   chosen channel for two weeks. It leaves alone the rest of the marsh, the week, the weather, the
-  luck, the algae, the broods and the past week's flood. Which refusal is given is only tested.
+  luck, the algae, the broods and the past week's flood.
 - **Dams.** No flood joins a dammed channel. In a week's flood, a pool gains no more fish or larvae
   than its other open channels can bring, and a nest loses eggs only if one of those is open. A dam
   has a week less to stand after each week, and none lasts into the next season.
 - **Calls.** A call turns just the chosen pool's tadpoles of 200 mg or more into frogs, in every
-  brood, and smaller ones stay as they were. Each brood has as many young of each weight as before,
-  so none is lost or changes weight. It leaves alone the nests, the other pools' broods, the water,
-  the algae, the predators, the jobs, the dams, the week, the weather and the luck. Its answer, and
-  how the reports count called frogs, are only tested.
+  brood, and smaller ones stay as they were. None is lost or changes weight. A call leaves alone the
+  nests, the other pools' broods, the water, the algae, the predators, the jobs, the dams, the week,
+  the weather and the luck.
 - **Next year.** A new season has just the eggs of the last one's frogs: one for each frog, and one
   more for each 150 mg that it weighed over 200. So a bigger frog is never good for fewer.
-- **Cannibals.** A tadpole swallows only one of at most a third of its weight at that moment. It
-  can fatten as it hunts, but none is swallowed unless its pool had one of twice its weight before
-  the hunt.
-- **Cannibals, over a whole week.** If a brood loses any to them, its pool ends the week with a
-  tadpole or a new frog of three times what one of that brood weighed as the week began. The dead
-  aren't weighed, so this leaves out a week in which fish or larvae took a tadpole from that pool,
-  or the dry season took one that could have been the eater. It also doesn't limit how many are
-  lost. The rule above is still proved of the hunt then, but the whole week is only tested.
+- **Cannibals.** A tadpole swallows only one of at most a third of its weight at that moment. Eaters
+  fatten as they hunt, but even before the hunt, the pool had one of at least twice the victim's
+  weight.
+- **Cannibals, over a whole week.** A brood loses any to them only if its pool ends the week with a
+  tadpole or a new frog at least three times as heavy as the brood's smallest was when the week
+  began. That isn't proved if the eater may have died too: when fish or larvae took any tadpole from
+  the pool that week, or the dry season did. Nor is it proved how many are eaten.
 - **Weather.** Each year's outlook, skies and forecasts depend only on the seed and the year. The
   water, floods and predators follow from the skies and the jobs, in each week and across the dry
   season, whatever has been laid. The code that answers orders can't read a clock or any chance but
@@ -114,7 +113,9 @@ The proofs stop at the game's state. Reading orders, and all that's printed, are
 - That the tadpoles' luck and the weather draw different numbers. It's proved only that
   src/streams.stet gives each use a different stream.
 - How pools fill and dry, how algae grows, when floods come, and how larvae collect.
-- Nests, growth, starvation, hurrying, and how many tadpoles the predators take.
+- Nests, growth, starvation, hurrying, how many tadpoles the predators take, and that larvae can't
+  catch big ones.
+- How many weeks `next` lets pass, and when a game is won or lost.
 - Reading orders, and all that's printed. test/run.sh plays whole games through the built program,
   and checks the printed ledgers and frog weights. src/floods.tests checks, in 40 games, that each
   arrival of fish is printed, with a flood that joins that pool to the creek or to one with fish.
