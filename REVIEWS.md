@@ -29,3 +29,30 @@ These look deliberate, but could hurt a player.
    same seed and every order again. Should the game ask first, or save?
 3. **A line has no length limit.** `call` and 200 MB of one-letter words got the right answer, but
    took 2 s and 2.1 GB. That matters only if the game is ever fed by strangers.
+
+## 2027-01-07, a second look (7f8322a)
+**No bug found.** This looked where the review above didn't, on the built program:
+- Growth, starvation, who gets eaten and the weather. 3,000 games of random orders, about 24,000
+  seasons, matched a model that rolls the same dice: each week's sky, algae, weights, losses and
+  frogs, the forecasts, and each year's results. The model was written from the code, so it can't
+  show that a rule is the wrong one. No line was over 79 columns.
+- "A game without calls goes exactly as before." 1,000 games of random orders and mistakes printed
+  the same bytes as the game from before `call` (094ec27).
+- The model's weather for 3,000 seeds. Years 2-4 and 5-7 always had one of each outlook, and 70% of
+  forecasts were right.
+- Timed calls, with 400 seeds and the clutches dealt around all the pools. No calls won 87 games.
+  Calling each pool that had fish, or was forecast to get them, won 70, and calling only those with
+  four or more won 84. So neither way of timing them is a shortcut.
+- A game of 2,000 years (0.4 s), replaying a seed that the game chose, odd and repeated options, a
+  byte order mark, and orders with words swapped or added.
+
+### For the owner to decide
+1. **A call changes the later luck of other pools.** With `--seed 9`, give `lay hoofprint`,
+   `lay oxbow 5`, `next 3` and `next 16`, and Oxbow ends with 10 frogs. Add `call hoofprint` before
+   the last order, and it ends with 4, though no channel joins the two. The call itself leaves Oxbow
+   alone, as the ticket asks, and over 255 seeds it made no real difference to the mean (13.2 frogs
+   without, 13.5 with). But it can mislead a player who replays a seed to see what a call was worth.
+   Should each pool have its own luck?
+2. **A dig can use a job on a pool that looks full.** With `--seed 7`, give `next 5`, `dig lily` and
+   `look`. Lily shows a full gauge, 85 cm and 17 weeks both before and after, and a job is gone. It
+   was 5 mm under its brim, so NOTES.md allows the dig. Should it be refused as already full?
