@@ -145,3 +145,7 @@ test "mistaken calls, and calls to pools without tadpoles, cost nothing" with sc
   orders = "call\ncall creek\ncall lily 2\ncall lily sedge\ncall oxbow\nlay rut\ncall rut\nledger\n"
   expect_transcript("call_mistakes", "--seed 11", orders)
 }
+
+test "a call that brings out no frogs says that the pool's tadpoles stayed" with scenarios {
+  expect_transcript("call_too_small", "--seed 2", "lay oxbow\nnext 3\ncall oxbow\nnext\n")
+}
