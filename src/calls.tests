@@ -8,18 +8,18 @@ import ./session { Session }
 // What the player has been told of this season's frogs.
 data Record { frogs: Int = 0, this_week: Int = 0 }
 
-// Returns how many frogs a report says have left the water.
-fn frogs_in(lines: [Text]) -> Int {
-  text = lines.join(" ")
+// Adds up the counts in phrases such as "3 frogs of 201-267 mg", for this noun.
+fn count_in(lines: [Text], noun: Str) -> Int {
+  text = lines.join(" ").replace(",", "")
   words = text.words().list()
-  var frogs = 0
+  var count = 0
   for at, word in words {
-    if word is "frog" | "frogs" and words[at + 1] == "of" {
-      frogs += words[at - 1].to_int() else panic("a count comes before its noun")
+    if word.trim_suffix("s") == noun and words[at + 1] == "of" {
+      count += words[at - 1].to_int() else panic("a count comes before its noun")
     }
   }
 
-  frogs
+  count
 }
 
 // Returns the weights of the brood's tadpoles and frogs together, from the lightest.
@@ -58,7 +58,7 @@ fn call(edit session: Session, edit record: Record, site: Site) -> Bool {
 
   record.frogs += called_mg.size
   record.this_week += called_mg.size
-  expect frogs_in(session.answer("look")) == record.this_week
+  expect count_in(session.answer("look"), "frog") == record.this_week
   0 < called_mg.size < tadpoles_mg.size
 }
 
@@ -71,7 +71,7 @@ fn pass_week(edit session: Session, edit record: Record) {
     expect lines.any(line => line.starts_with("  #{at + 1}: ")) == brood.is_in_water()
   }
 
-  record.this_week = frogs_in(lines)
+  record.this_week = count_in(lines, "frog")
   record.frogs += record.this_week
   expect session.game.season.ledger().frogs == record.frogs
 
@@ -103,4 +103,41 @@ test "each called frog is announced, shown by look, and counted once, year after
   }
 
   expect partial_calls > 20
+}
+
+// Checks the answer that a call to the pool would get, against the reports before and after it.
+fn expect_whole_pool_counted(session: Session, site: Site) {
+  var called = copy session
+  had = tadpoles_shown(edit called, site)
+  answer = called.answer("call {site.name}")
+  expect count_in(answer, "frog") + count_in(answer, "tadpole") == had
+  expect count_in(answer, "tadpole") == tadpoles_shown(edit called, site)
+}
+
+// Returns how many tadpoles `look` lists under the pool's row.
+fn tadpoles_shown(edit session: Session, site: Site) -> Int {
+  lines = session.answer("look")
+  row = lines.find_where(line => line.starts_with(site.title) and line.contains("["))
+    else panic("every pool has a row")
+  below = lines[row + 1..]
+  end = below.find_where(line => not line.starts_with(" ")) else below.size
+  count_in(below[..end], "tadpole")
+}
+
+type Step = lay(Site) | call(Site) | next
+type Steps = List<Step> where it.size <= 20
+
+test "a call's answer counts each of the pool's tadpoles once" (seed: Int, steps: Steps) {
+  var session = Session(seed, 1)
+  for step in steps + List.filled(4, Step.next) {
+    line = match step {
+      :lay(site) => "lay {site.name}"
+      :call(site) => "call {site.name}"
+      :next => "next"
+    }
+
+    _ = session.answer(line)
+    if session.is_over() { break }
+    for site in Site.all { expect_whole_pool_counted(session, site) }
+  }
 }
