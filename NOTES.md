@@ -1,10 +1,6 @@
 # Notes
 
 ## Open questions about the spec
-- Should a call bring out tadpoles under 200 mg? The ticket for `call` asks for all of a pool's
-  tadpoles, but the spec says that none becomes a frog below the minimum size (rule 2), and the
-  ticket doesn't lift that. So those under 200 mg stay in the water, unharmed, and the answer counts
-  only those that left. If all are too small, it's `No frogs come out of Lily.`
 - The spec gives no goal. A game is won as soon as a year's frogs will lay 40 clutches. Otherwise it
   ends after seven rainy seasons, or when a season leaves no frogs.
 - It doesn't say whether adults live on. They breed once, so next year's eggs come only from this
@@ -29,6 +25,8 @@
 11. A call loses no tadpole, and changes nobody's weight.
 12. A call leaves alone the other pools, the water, the algae, the predators, my jobs and the
     weather.
+13. After a call, every tadpole that the pool had is counted in the answer once, as a new frog or as
+    too small to leave.
 
 ## Other rules
 The game's `rules` and `map` pages, in src/guide.stet, give the rules of the marsh and their figures.
@@ -68,6 +66,8 @@ Beyond those:
   happened. The forecast and its flood warning ignore dams.
 - A call takes no time and no job, and there's no limit on calls. It brings out the pool's tadpoles
   of 200 mg or more, from every brood, as frogs that count like any others. Eggs stay in their foam.
+- If the pool still has tadpoles after a call, a second line gives their number and weights, from
+  every brood, whether or not any frogs came out. It doesn't count eggs.
 - A call that brings out no frogs, as between seasons, changes nothing. The usual prompt follows.
 - After a call, `look` counts its frogs in with those that left in the past week. The next report
   doesn't count them again, and leaves out a brood that the call emptied.

@@ -31,7 +31,7 @@ dammed channel, but a pool's other channels act as usual, and the predators that
 A `call` takes no time and no job, and you can give as many as you like. It's a way to settle for
 smaller frogs before the fish come. They keep the weight that they had as tadpoles, and count like
 any others. No frog can weigh less than 200 mg, so smaller tadpoles stay in the water, as eggs stay
-in their foam.
+in their foam. The answer says how many tadpoles stayed, and what they weigh.
 
 For example,
 

@@ -40,6 +40,8 @@ pub fn Brood.tally(self) -> Tally {
 
 pub fn Brood.is_in_water(self) -> Bool { @eggs > 0 or not @tadpoles.is_empty() }
 
+pub fn Brood.tadpoles_mg(self) -> List<Size> { @tadpoles.map(tadpole => tadpole.weight_mg) }
+
 pub fn Brood.hatch(edit self, edit luck: random.Rng) {
   @tadpoles.append(List.filled_by(@eggs, _ => hatchling(edit luck)))
   @eggs = 0

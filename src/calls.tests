@@ -27,13 +27,25 @@ fn weights_in(brood: Brood) -> List<Size> {
   (brood.tadpoles.map(tadpole => tadpole.weight_mg) + brood.frogs_mg).sorted()
 }
 
-// Returns the answer that a call should get, if it brings out frogs of these weights.
-fn answer_for(site: Site, weights_mg: [Size]) -> Text {
-  low = weights_mg.min() else return "No frogs come out of {site.title}."
-  high = weights_mg.max() else panic("there's a lightest")
-  noun = if weights_mg.size == 1 { "frog" } else { "frogs" }
+// Returns a phrase such as "3 frogs of 201-267 mg", or none if there are no weights.
+fn phrase_for(weights_mg: [Size], noun: Str) -> Text? {
+  (low, high) = (try weights_mg.min(), try weights_mg.max())
   range = if low == high { "{low}" } else { "{low}-{high}" }
-  "Called out of {site.title}: {weights_mg.size} {noun} of {range} mg."
+  "{weights_mg.size.with_noun(noun)} of {range} mg"
+}
+
+// Returns the answer that a call should get, if the pool has tadpoles of these weights.
+fn answer_for(site: Site, weights_mg: [Size]) -> List<Text> {
+  var lines: List<Text> = ["No frogs come out of {site.title}."]
+  if phrase_for(weights_mg.filter(weight_mg => weight_mg >= 200), "frog") is some(frogs) {
+    lines = ["Called out of {site.title}: {frogs}."]
+  }
+
+  if phrase_for(weights_mg.filter(weight_mg => weight_mg < 200), "tadpole") is some(tadpoles) {
+    lines.push("Too small to leave: {tadpoles}. A frog needs 200 mg.")
+  }
+
+  lines
 }
 
 // Checks the call, and says whether it brought out some tadpoles and left others.
@@ -44,7 +56,7 @@ fn call(edit session: Session, edit record: Record, site: Site) -> Bool {
     .flat_map(brood => brood.tadpoles.map(tadpole => tadpole.weight_mg))
   called_mg = tadpoles_mg.filter(weight_mg => weight_mg >= 200)
   expect session.answer("call {site.name}")
-    == [answer_for(site, called_mg), "", report.prompt(before)]
+    == answer_for(site, tadpoles_mg) + ["", report.prompt(before)]
 
   after = copy session.game.season
   expect (after.marsh, after.algae, after.jobs_left)

@@ -3,7 +3,7 @@ import ./brood { Brood }
 import ./marsh { Channel, Marsh, Place, Pool, Site }
 import ./prose
 import ./season { Season, last_laying_week }
-import ./tadpole { full_frog_mg }
+import ./tadpole { full_frog_mg, min_frog_mg }
 import ./tally { Cause }
 import ./weather { season_weeks }
 
@@ -51,9 +51,17 @@ pub fn dug(marsh: Marsh, site: Site) -> Text {
   "Dug: {site.title} has {depth(marsh.pool(site))}, and lasts {lasting(marsh, site)}."
 }
 
-pub fn called(site: Site, frogs_mg: [Size]) -> Text {
-  if frogs_mg.is_empty() { return "No frogs come out of {site.title}." }
-  "Called out of {site.title}: {frogs(frogs_mg)}."
+// `season` is as the call left it.
+pub fn called(season: Season, site: Site, frogs_mg: [Size]) -> List<Text> {
+  came_out = if frogs_mg.is_empty() {
+    "No frogs come out of {site.title}."
+  } else {
+    "Called out of {site.title}: {frogs(frogs_mg)}."
+  }
+
+  stayed_mg = season.tadpoles_mg_in(site)
+  if stayed_mg.is_empty() { return [came_out] }
+  [came_out, "Too small to leave: {tadpoles(stayed_mg)}. A frog needs {min_frog_mg} mg."]
 }
 
 // Returns the line that asks for the player's next order.
@@ -182,9 +190,12 @@ fn frogs(weights_mg: [Size]) -> Text {
   "{weights_mg.size.with_noun("frog", "frogs")} of {prose.weight_range(weights_mg)}"
 }
 
+fn tadpoles(weights_mg: [Size]) -> Text {
+  "{weights_mg.size.with_noun("tadpole", "tadpoles")} of {prose.weight_range(weights_mg)}"
+}
+
 fn living(brood: Brood) -> Text {
   if brood.eggs > 0 { return "{brood.eggs.with_noun("egg", "eggs")} in foam." }
   if brood.tadpoles.is_empty() { return "None left in the water." }
-  weights = brood.tadpoles.map(tadpole => tadpole.weight_mg)
-  "{weights.size.with_noun("tadpole", "tadpoles")} of {prose.weight_range(weights)}."
+  "{tadpoles(brood.tadpoles_mg())}."
 }

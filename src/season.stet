@@ -209,6 +209,11 @@ pub fn Season.last_week_of_dam(self, channel: Channel) -> Int {
   min(@weeks_done + @marsh.weeks_of_dam(channel), season_weeks)
 }
 
+// Returns the weights of the pool's tadpoles, from all of its broods.
+pub fn Season.tadpoles_mg_in(self, site: Site) -> List<Size> {
+  @broods.flat_map(brood => if brood.site == site { brood.tadpoles_mg() } else { [] })
+}
+
 // Calls the pool's tadpoles ashore at once, and returns the weights of the new frogs. Those that
 // are too small to be frogs stay in the water.
 pub fn Season.call(edit self, site: Site) -> List<Size> {

@@ -86,7 +86,7 @@ fn Session.obey(edit self, order: Command) -> List<Text> {
   match order {
     :lay(site, clutches) => @lay(site, clutches)
     :work(job) => [@work(job)]
-    :call(site) => [report.called(site, @game.call(site))]
+    :call(site) => @call(site)
     :next(weeks) => if @game.season.is_over() { @start_next_year() } else { @pass_weeks(weeks) }
     :look => @week_report()
     :ledger => ledger.of_season(@game.season)
@@ -134,6 +134,11 @@ fn Session.work(edit self, job: Job) -> Text {
     :dig(site) => report.dug(@game.season.marsh, site)
     :dam(channel) => report.dammed(@game.season, channel)
   }
+}
+
+fn Session.call(edit self, site: Site) -> List<Text> {
+  frogs_mg = @game.call(site)
+  report.called(@game.season, site, frogs_mg)
 }
 
 // Stops early at the last chance to lay, and runs to the season's end once there's nothing to

@@ -100,8 +100,12 @@ test "tadpoles that are too small to be frogs stay in the water when they're cal
   var session = Session(2, 7)
   report = last_answer(edit session, ["lay lily", "lay sedge 5", "next 2", "next"])
   expect report.contains("#1: 40 tadpoles of 70-148 mg.")
-  expect session.answer("call lily")
-    == ["No frogs come out of Lily.", "", "Week 4 forecast: no rain."]
+  expect session.answer("call lily") == [
+    "No frogs come out of Lily.",
+    "Too small to leave: 40 tadpoles of 70-148 mg. A frog needs 200 mg.",
+    "",
+    "Week 4 forecast: no rain.",
+  ]
   expect last_answer(edit session, ["look"]) == report
 
   expect last_answer(edit session, ["next"]).contains("#1: 40 tadpoles of 107-267 mg.")
