@@ -149,3 +149,18 @@ test "mistaken calls, and calls to pools without tadpoles, cost nothing" with sc
 test "a call that brings out no frogs says that the pool's tadpoles stayed" with scenarios {
   expect_transcript("call_too_small", "--seed 2", "lay oxbow\nnext 3\ncall oxbow\nnext\n")
 }
+
+test "the tadpoles that stay are counted after the frogs, and at each later call" with scenarios {
+  orders = "lay hoofprint\nlay claypan 3\nlay lily 2\nnext 5\ncall lily\ncall lily\nledger\n"
+  expect_transcript("call_leaves_some", "--seed 11", orders)
+}
+
+test "a single tadpole that stays is given with its weight" with scenarios {
+  expect_transcript("call_leaves_one", "--seed 3", "lay rut\nnext 4\ncall rut\nlook\n")
+}
+
+test "those that stay are counted from each brood of the pool, but eggs aren't" with scenarios {
+  orders = "lay wallow\nlay sedge\nnext 2\nlay wallow\nnext 2\nlay wallow\n"
+    + "call wallow\nlook\ncall oxbow\n"
+  expect_transcript("call_leaves_two_broods", "--seed 3", orders)
+}
