@@ -164,3 +164,7 @@ test "those that stay are counted from each brood of the pool, but eggs aren't" 
     + "call wallow\nlook\ncall oxbow\n"
   expect_transcript("call_leaves_two_broods", "--seed 3", orders)
 }
+
+test "a pool that shows the depth of its brim can't be dug, and no job is used" with scenarios {
+  expect_transcript("dig_looks_full", "--seed 7", "next 5\ndig lily\nlook\n")
+}
