@@ -102,3 +102,29 @@ test "jobs are answered, counted and reported as the record says, year after yea
 
   expect held > 20
 }
+
+// Returns the depth in the pool's row of `look`, which is 0 for a dry one.
+fn shown_cm(edit session: Session, site: Site) -> Int {
+  lines = session.answer("look")
+  row = lines.first_where(line => line.starts_with(site.title) and line.contains("["))
+    else panic("every pool has a row")
+  (start, some(_)) = row.cut_text(" cm") else return 0
+  start.words().last()?.to_int() else panic("a number comes before its unit")
+}
+
+test "a dig uses a job just when the pool then shows deeper, and only a full one doesn't" {
+  var session = Session(each(0..20), 1)
+  _ = session.answer("lay oxbow")
+  while not session.is_over() {
+    for site in Site.all {
+      var dug = copy session
+      before_cm = shown_cm(edit dug, site)
+      _ = dug.answer("dig {site.name}")
+      after_cm = shown_cm(edit dug, site)
+      expect dug.game.season.jobs_left == if after_cm > before_cm { 1 } else { 2 }
+      expect after_cm > before_cm or 10 * before_cm == site.brim_mm
+    }
+
+    _ = session.answer("next")
+  }
+}

@@ -60,6 +60,9 @@ pub data Pool { depth_mm: Size = 0, wet_weeks: Size = 0, larvae: Size = 0, fish:
 
 pub fn Pool.is_dry(self) -> Bool { @depth_mm == 0 }
 
+// Returns the depth as the player is shown it.
+pub fn Pool.shown_cm(self) -> Int { @depth_mm.ceil_div(10) }
+
 // `stood` is about the week that has just passed, whose flood a dam that's built since can't undo.
 data Dam { weeks_left: Size = 0, stood: Bool = false }
 

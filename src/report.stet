@@ -147,7 +147,7 @@ fn pool_row(marsh: Marsh, site: Site, algae_mg: Size) -> Text {
   )
 }
 
-fn depth(pool: Pool) -> Text { "{pool.depth_mm.ceil_div(10)} cm" }
+fn depth(pool: Pool) -> Text { "{pool.shown_cm()} cm" }
 
 fn lasting(marsh: Marsh, site: Site) -> Text {
   marsh.weeks_of_water(site).with_noun("week", "weeks")

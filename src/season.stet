@@ -45,6 +45,18 @@ pub type Season {
     @marsh == old @marsh or @jobs_left < old @jobs_left or @weeks_done > old @weeks_done
   }
 
+  // No job is used for nothing that the player can see.
+  claim every method {
+    if @jobs_left < old @jobs_left and @weeks_done == old @weeks_done {
+      (any site: Site {
+        @marsh.pool(site).shown_cm() > (old @marsh).pool(site).shown_cm()
+      })
+        or any channel: Channel {
+          @marsh.is_dammed(channel) and not (old @marsh).is_dammed(channel)
+        }
+    }
+  }
+
   // Nothing that the player does changes the weather.
   claim every method { @weather == old @weather }
 
