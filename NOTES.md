@@ -27,6 +27,7 @@
     weather.
 13. After a call, every tadpole that the pool had is counted in the answer once, as a new frog or as
     too small to leave.
+14. A dig that uses a job always raises the depth that reports show for that pool.
 
 ## Other rules
 The game's `rules` and `map` pages, in src/guide.stet, give the rules of the marsh and their figures.
@@ -52,8 +53,10 @@ Beyond those:
 - Orders ignore case, and any start of a pool's name will do. In `dam`, so will a start of `creek`
   from `cr`, since `c` is Claypan. A mistaken order, or one that only shows something, changes
   nothing, and no forecast follows a mistake.
-- A job is refused if none is left or the season is over, and otherwise if the pool is at its brim
-  or the channel's dam will still stand in the coming week. The usual prompt follows.
+- A job is refused if none is left or the season is over, and otherwise if the pool is full or the
+  channel's dam will still stand in the coming week. The usual prompt follows.
+- Reports round a depth up to whole centimetres, so a pool that's less than 1 cm under its brim is
+  full. One that shows 1 cm less can be dug, even if its gauge is full.
 - Dug water is ordinary water. A dry pool that's dug starts with no algae or predators, and digging
   never raises a flood.
 - A dam can be built on a wet or a dry channel, and ends with the season at the latest. The pool's

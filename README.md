@@ -25,8 +25,9 @@ reads one order from each line, and ends with its input. Nothing is saved.
 | `quit` | Stops |
 
 The frogs have two jobs each season, and unused ones don't carry over. A `dig` or a `dam` uses one
-at once, and takes no time. Dug water is ordinary water, and never raises a flood. No flood joins a
-dammed channel, but a pool's other channels act as usual, and the predators that it has stay.
+at once, and takes no time. A dig is refused, and costs nothing, if the pool already shows the depth
+of its brim. Dug water is ordinary water, and never raises a flood. No flood joins a dammed channel,
+but a pool's other channels act as usual, and the predators that it has stay.
 
 A `call` takes no time and no job, and you can give as many as you like. It's a way to settle for
 smaller frogs before the fish come. They keep the weight that they had as tadpoles, and count like
@@ -79,10 +80,11 @@ reports, ledgers and answers, are only tested.
   and then it changes nothing. Otherwise it uses just that many, and all of their eggs go into one
   new brood in the pool that was chosen.
 - **Jobs.** Each new year has two, and nothing else brings any. A job is refused exactly when none
-  is left, the season is over, the pool is at its brim, or the channel's dam will stand in the
-  coming week. Otherwise it uses one, and adds 10 cm to the chosen pool, up to its brim, or dams the
-  chosen channel for two weeks. It leaves alone the rest of the marsh, the week, the weather, the
-  luck, the algae, the broods and the past week's flood.
+  is left, the season is over, the pool is less than 1 cm under its brim, or the channel's dam will
+  stand in the coming week. Otherwise it uses one, and adds 10 cm to the chosen pool, up to its
+  brim, or dams the chosen channel for two weeks. It leaves alone the rest of the marsh, the week,
+  the weather, the luck, the algae, the broods and the past week's flood. A dig that uses a job
+  always raises the pool's depth in the whole centimetres that reports are given.
 - **Dams.** No flood joins a dammed channel. In a week's flood, a pool gains no more fish or larvae
   than its other open channels can bring, and a nest loses eggs only if one of those is open. A dam
   has a week less to stand after each week, and none lasts into the next season.

@@ -33,7 +33,7 @@ fn Record.dam(edit self, channel: Str, week: Int) -> Text {
 
 fn Record.dig(edit self, site: Site, depth_mm: Int, week: Int) -> Text {
   if @jobs == 2 or week == 16 { return "The frogs have no jobs left this season." }
-  if depth_mm == site.brim_mm { return "{site.title} is already full." }
+  if depth_mm.ceil_div(10) == site.brim_mm.ceil_div(10) { return "{site.title} is already full." }
   @jobs += 1
   dug_mm = min(depth_mm + 100, site.brim_mm)
   "Dug: {site.title} has {dug_mm.ceil_div(10)} cm, and lasts {dug_mm.ceil_div(site.loss_mm)} weeks."

@@ -226,7 +226,10 @@ fn Marsh.open_season(edit self) {
   }
 }
 
-pub fn Marsh.is_full(self, site: Site) -> Bool { @pool(site).depth_mm >= site.brim_mm }
+// Says whether the pool shows the depth that it would at its brim, though it may be just under.
+pub fn Marsh.is_full(self, site: Site) -> Bool {
+  @pool(site).shown_cm() >= Pool { depth_mm: site.brim_mm }.shown_cm()
+}
 
 pub fn Marsh.dig(edit self, site: Site) {
   claim was_dug(old self, self, site) and has_same_flood(old self, self)

@@ -194,7 +194,7 @@ pub fn Season.work(edit self, job: Job) {
 
 pub spec fn Season.can_do(self, job: Job) -> Bool {
   @jobs_left > 0 and @weeks_done < 16 and match job {
-    :dig(site) => @marsh.pool(site).depth_mm < site.brim_mm
+    :dig(site) => @marsh.pool(site).depth_mm + 10 <= site.brim_mm
     :dam(channel) => @marsh.weeks_of_dam(channel) == 0
   }
 }
