@@ -168,3 +168,13 @@ test "those that stay are counted from each brood of the pool, but eggs aren't" 
 test "a pool that shows the depth of its brim can't be dug, and no job is used" with scenarios {
   expect_transcript("dig_looks_full", "--seed 7", "next 5\ndig lily\nlook\n")
 }
+
+test "a refused dig leaves both jobs, and having none is the first reason given" with scenarios {
+  orders = "next 5\ndig sedge\ndam lily oxbow\ndam sedge oxbow\ndig sedge\n"
+  expect_transcript("dig_keeps_job", "--seed 24", orders)
+}
+
+test "a pool that shows 1 cm less than its brim can be dug, once" with scenarios {
+  orders = "next 4\ndig lily\nnext\ndig lily\ndig lily\nlook\n"
+  expect_transcript("dig_one_cm_less", "--seed 67", orders)
+}
