@@ -91,7 +91,8 @@ reports, ledgers and answers, are only tested.
 - **Calls.** A call turns just the chosen pool's tadpoles of 200 mg or more into frogs, in every
   brood, and smaller ones stay as they were. None is lost or changes weight. A call leaves alone the
   nests, the other pools' broods, the water, the algae, the predators, the jobs, the dams, the week,
-  the weather and the luck.
+  the weather and the luck. The new frogs and the tadpoles that are then found in the pool add up to
+  all that it had, and those tadpoles are under 200 mg. That the answer prints both is only tested.
 - **Next year.** A new season has just the eggs of the last one's frogs: one for each frog, and one
   more for each 150 mg that it weighed over 200. So a bigger frog is never good for fewer.
 - **Cannibals.** A tadpole swallows only one of at most a third of its weight at that moment. Eaters

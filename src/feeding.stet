@@ -90,7 +90,7 @@ pub spec fn may_hold(site: Site, before: [Brood], after: [Brood], weight_mg: Int
 }
 
 // Returns how many tadpoles these broods have in the pool.
-spec fn crowd(site: Site, broods: [Brood]) -> Int {
+pub spec fn crowd(site: Site, broods: [Brood]) -> Int {
   broods.sum(brood => if brood.site == site { brood.tadpoles.size } else { 0 })
 }
 

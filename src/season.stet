@@ -2,7 +2,7 @@
 import random
 import ./algae { Algae }
 import ./brood { Brood }
-import ./feeding { feed_pools }
+import ./feeding { crowd, feed_pools }
 import ./marsh { Channel, Marsh, Site, fish_came_by_water, has_same_flood, was_dammed, was_dug }
 import ./tally { Cause, Tally }
 import ./weather { Outlook, Sky, Weather, season_weeks }
@@ -269,6 +269,32 @@ pub spec fn Season.has_called(self, was: Season, site: Site) -> Bool {
     and every at, brood in was.broods {
       if brood.site == site { @broods[at].was_called(brood) } else { @broods[at] == brood }
     }
+}
+
+// Each tadpole that a called pool had is a new frog or is still there, and then it's too small.
+pub proof fn a_call_accounts_for_every_tadpole(was: Season, now: Season, site: Site) {
+  require now.has_called(was, site)
+
+  claim callable_in(site, was.broods).size + now.tadpoles_mg_in(site).size
+    == crowd(site, was.broods)
+  claim every weight_mg in now.tadpoles_mg_in(site) { weight_mg < 200 }
+
+  called_broods_add_up(was.broods, now.broods, site)
+}
+
+proof fn called_broods_add_up(was: [Brood], now: [Brood], site: Site) {
+  require now.size == was.size
+  require every at, brood in was {
+    if brood.site == site { now[at].was_called(brood) } else { now[at] == brood }
+  }
+
+  claim callable_in(site, was).size
+      + now.flat_map(brood => if brood.site == site { brood.tadpoles_mg() } else { [] }).size
+    == crowd(site, was)
+
+  if was.size > 0 {
+    called_broods_add_up(was[..was.size - 1], now[..now.size - 1], site)
+  }
 }
 
 pub fn Season.pass_week(edit self) {
