@@ -84,7 +84,7 @@ reports, ledgers and answers, are only tested.
   stand in the coming week. Otherwise it uses one, and adds 10 cm to the chosen pool, up to its
   brim, or dams the chosen channel for two weeks. It leaves alone the rest of the marsh, the week,
   the weather, the luck, the algae, the broods and the past week's flood. A dig that uses a job
-  always raises the pool's depth in the whole centimetres that reports are given.
+  always raises the pool's depth in whole centimetres, which is the figure that reports use.
 - **Dams.** No flood joins a dammed channel. In a week's flood, a pool gains no more fish or larvae
   than its other open channels can bring, and a nest loses eggs only if one of those is open. A dam
   has a week less to stand after each week, and none lasts into the next season.
@@ -124,8 +124,10 @@ reports, ledgers and answers, are only tested.
   arrival of fish is printed, with a flood that joins that pool to the creek or to one with fish.
   src/report.tests reads each brood's and each pool's figures back from 20 seasons of reports.
   src/jobs.tests checks the answers to random jobs, and the reports of jobs and dams, in 40 games.
-  src/calls.tests checks the answers to random calls, and that each frog is counted once, in 30.
-  src/transcripts/ has eight games with jobs and six with calls, which have to be printed exactly.
+  In 20 more, it checks that a dig uses a job just when the pool's row then shows it deeper.
+  src/calls.tests checks the answers to random calls, and that each frog is counted once, in 30. In
+  generated games, it checks that a call's answer counts each tadpole that `look` showed there once.
+  src/transcripts/ has eleven games with jobs and ten with calls, which have to be printed exactly.
 - The `map` and `rules` pages. The drawing is compared with the real channels, and each figure in
   the rules is measured in the game. The rules have to warn of every cause of loss. The pools'
   descriptions are checked only where they name a flood or say that fish can't come.

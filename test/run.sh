@@ -69,6 +69,7 @@ test "$(grep -c '^Dug: ' game)" = 2
 test "$(grep -c 'no jobs left' game)" = 99998
 
 # A very long call is a mistake too, and of 100,000 more only the first brings out any frogs.
+# Each tells of the same tadpoles that stay.
 {
   printf 'lay lily\nlay sedge 5\nnext 6\ncall '; head -c 20000000 /dev/zero | tr '\0' x; echo
   yes 'call sedge' | head -n 100000
@@ -76,3 +77,4 @@ test "$(grep -c 'no jobs left' game)" = 99998
 test "$(grep -c '^Name one pool, as in: call lily' game)" = 1
 test "$(grep -c '^Called out of Sedge' game)" = 1
 test "$(grep -c '^No frogs come out of Sedge' game)" = 99999
+test "$(grep -c '^Too small to leave: 184 tadpoles of 61-197 mg' game)" = 100000
