@@ -10,8 +10,9 @@ within seven years. Bigger frogs leave more eggs.
     stet build
     tmp/main
 
-`--seed N` repeats a game's weather and luck, and `--years N` changes the time allowed. The game
-reads one order from each line, and ends with its input. Nothing is saved.
+`--seed N` repeats a game's weather and luck. All pools share one run of luck, so a lay or a call in
+one can change who is later eaten in another. `--years N` changes the time allowed. The game reads
+one order from each line, and ends with its input. Nothing is saved.
 
 | Order | What it does |
 |-|-|

@@ -1,5 +1,9 @@
 # Reviews
 
+The owner has answered the five questions in the two reviews of 2027-01-07. A call now says how many
+tadpoles stayed, and a dig is refused if the pool shows the depth of its brim. The empty line, the
+lack of saving, the unlimited line and the shared luck stay as they are.
+
 ## 2027-01-07, after `call` was added (8e563e2)
 **No bug found.** All of this was tried on the built program:
 - 2,000 games of random lays, digs, dams and calls, about 22,000 seasons in all, played a line at a
