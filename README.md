@@ -31,9 +31,10 @@ of its brim. Dug water is ordinary water, and never raises a flood. No flood joi
 but a pool's other channels act as usual, and the predators that it has stay.
 
 A `call` takes no time and no job, and you can give as many as you like. It's a way to settle for
-smaller frogs before the fish come. They keep the weight that they had as tadpoles, and count like
-any others. No frog can weigh less than 200 mg, so smaller tadpoles stay in the water, as eggs stay
-in their foam. The answer says how many tadpoles stayed, and what they weigh.
+smaller frogs before the fish come. They come from every brood in the pool, keep the weight that
+they had as tadpoles, and count like any others. No frog can weigh less than 200 mg, so smaller
+tadpoles stay in the water, as eggs stay in their foam. If any tadpoles stay, the answer says how
+many, and what they weigh.
 
 For example,
 
