@@ -1,5 +1,5 @@
 // These tests run the real main on a simulated machine.
-import server/scenarios { becomes_true, run_command, start_command }
+import server/scenarios { CommandResult, becomes_true, run_command, start_command }
 
 fn with_game(scene: fn()) { scenarios.run(main, autostart: false, scene) }
 
@@ -65,116 +65,33 @@ test "the example in README.md is what the game prints" with scenarios {
   })
 }
 
-// The transcripts are the owner's own examples of what the game should print.
-const transcripts = embed "transcripts/"
+// Each file in transcripts/ is one of the owner's example games. Its first line says what it shows,
+// and its second is the command. After those, a line that starts with ">" is an order, and all the
+// rest is what the game has to print.
+const transcripts: [(Str, Str)] = embed "transcripts/"
 
-fn expect_transcript(name: Str, options: Str, orders: Str) {
-  (_, expected) = transcripts.first_where(file => file.0 == "{name}.txt") else panic("it's missing")
+data Transcript { options: Text, orders: Text = "", printed: Text = "" }
+
+fn read_transcript(name: Str) -> Transcript {
+  (_, text) = transcripts.first_where(file => file.0 == name) else panic("it's missing")
+  lines = text.lines()
+  options = lines[1].strip_prefix("$ puddles ") else panic("the second line is the command")
+  var transcript = Transcript { options }
+  for line in lines[2..] {
+    if line.strip_prefix(">") is some(order) {
+      transcript.orders.add("{order.trim_prefix(" ")}\n")
+    } else {
+      transcript.printed.add("{line}\n")
+    }
+  }
+
+  transcript
+}
+
+test "each example game is printed exactly as its transcript has it" with scenarios {
+  name = each(transcripts.map(file => file.0))
+  game = read_transcript(name)
   with_game(() => {
-    ended = run_command(options, input: orders)
-    expect ended.exit_code == 0 and ended.stdout == expected.utf8_lossy()
+    expect run_command(game.options, input: game.orders) == CommandResult { stdout: game.printed }
   })
-}
-
-test "a drying pool is dug, and look shows it with the week's news" with scenarios {
-  orders = "lay claypan 2\nnext 3\ndig claypan\nlook\nnext 2\nledger\n"
-  expect_transcript("dig_drying_pool", "--seed 11", orders)
-}
-
-test "a dry pool is dug, and the nest in it hatches" with scenarios {
-  expect_transcript("dig_dry_pool", "--seed 11", "next 5\nlay rut\ndig rut\nlook\nnext\n")
-}
-
-test "two dams keep fish out of Lily for two weeks, and no longer" with scenarios {
-  orders = "next\nlay lily 2\ndam oxbow lily\nDAM w l\nnext\nledger\nnext 2\n"
-  expect_transcript("dam_two_floods", "--seed 33", orders)
-}
-
-test "a nest is saved only where no other channel floods its pool" with scenarios {
-  orders = "next\nlay lily\nlay oxbow\ndam lily oxbow\ndam o cr\nnext\nledger\n"
-  expect_transcript("dam_nests", "--seed 21", orders)
-}
-
-test "mistaken and refused jobs cost nothing" with scenarios {
-  orders = "dig\ndig creek\ndig lily 2\ndam lily\ndam rut lily\ndam oxbow c\n"
-    + "dig hoofprint\ndam c s\ndam sedge claypan\ndig claypan\ndig claypan\ndam c s\nlook\n"
-  expect_transcript("mistakes_and_refusals", "--seed 11", orders)
-}
-
-test "a dam that's built after a flood leaves that week's news as it was" with scenarios {
-  orders = "next 2\ndam lily oxbow\nlook\nnext\n"
-  expect_transcript("dam_after_flood", "--seed 21", orders)
-}
-
-test "there are no jobs between seasons, and an unused one doesn't carry over" with scenarios {
-  orders = "lay lily 2\nlay claypan 4\ndig oxbow\nnext 16\ndig oxbow\ndam lily oxbow\nnext\n"
-  expect_transcript("between_seasons", "--seed 11 --years 2", orders)
-}
-
-test "a dam ends with the season, whose last report has no jobs" with scenarios {
-  orders = "next 7\nlay lily 6\nnext 8\ndam lily oxbow\nnext\n"
-  expect_transcript("dam_last_week", "--seed 219 --years 1", orders)
-}
-
-test "called frogs are in look and the ledger, and not in the next week's report" with scenarios {
-  orders = "lay lily\nlay sedge 5\nnext 6\ncall lily\nlook\nledger\nnext\n"
-  expect_transcript("call_before_flood", "--seed 2", orders)
-}
-
-test "a call empties both broods of a pool, and a second call finds none" with scenarios {
-  orders = "lay claypan\nlay claypan\nlay lily 4\nnext 5\nCALL C\ncall claypan\nlook\nnext\n"
-  expect_transcript("call_two_broods", "--seed 3", orders)
-}
-
-test "eggs stay in their foam through a call, and hatch as usual" with scenarios {
-  orders = "lay wallow\nnext 5\nlay wallow 2\ncall wal\nlook\nledger\nnext\n"
-  expect_transcript("call_beside_nest", "--seed 2", orders)
-}
-
-test "a last tadpole is called out when no jobs are left" with scenarios {
-  orders = "lay hoofprint\nlay lily 5\ndam lily oxbow\ndig sedge\nnext 5\ncall hoofprint\nlook\n"
-  expect_transcript("call_without_jobs", "--seed 37", orders)
-}
-
-test "the week after the last tadpoles are called is reported in full" with scenarios {
-  orders = "lay hoofprint 5\nlay rut\nnext 5\ncall rut\nnext\ncall rut\nnext\n"
-  expect_transcript("call_last_tadpoles", "--seed 59 --years 2", orders)
-}
-
-test "mistaken calls, and calls to pools without tadpoles, cost nothing" with scenarios {
-  orders = "call\ncall creek\ncall lily 2\ncall lily sedge\ncall oxbow\nlay rut\ncall rut\nledger\n"
-  expect_transcript("call_mistakes", "--seed 11", orders)
-}
-
-test "a call that brings out no frogs says that the pool's tadpoles stayed" with scenarios {
-  expect_transcript("call_too_small", "--seed 2", "lay oxbow\nnext 3\ncall oxbow\nnext\n")
-}
-
-test "the tadpoles that stay are counted after the frogs, and at each later call" with scenarios {
-  orders = "lay hoofprint\nlay claypan 3\nlay lily 2\nnext 5\ncall lily\ncall lily\nledger\n"
-  expect_transcript("call_leaves_some", "--seed 11", orders)
-}
-
-test "a single tadpole that stays is given with its weight" with scenarios {
-  expect_transcript("call_leaves_one", "--seed 3", "lay rut\nnext 4\ncall rut\nlook\n")
-}
-
-test "those that stay are counted from each brood of the pool, but eggs aren't" with scenarios {
-  orders = "lay wallow\nlay sedge\nnext 2\nlay wallow\nnext 2\nlay wallow\n"
-    + "call wallow\nlook\ncall oxbow\n"
-  expect_transcript("call_leaves_two_broods", "--seed 3", orders)
-}
-
-test "a pool that shows the depth of its brim can't be dug, and no job is used" with scenarios {
-  expect_transcript("dig_looks_full", "--seed 7", "next 5\ndig lily\nlook\n")
-}
-
-test "a refused dig leaves both jobs, and having none is the first reason given" with scenarios {
-  orders = "next 5\ndig sedge\ndam lily oxbow\ndam sedge oxbow\ndig sedge\n"
-  expect_transcript("dig_keeps_job", "--seed 24", orders)
-}
-
-test "a pool that shows 1 cm less than its brim can be dug, once" with scenarios {
-  orders = "next 4\ndig lily\nnext\ndig lily\ndig lily\nlook\n"
-  expect_transcript("dig_one_cm_less", "--seed 67", orders)
 }

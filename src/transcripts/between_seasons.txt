@@ -1,3 +1,5 @@
+# There are no jobs between seasons, and an unused one doesn't carry over.
+$ puddles --seed 11 --years 2
 BEFORE THE PUDDLES DRY (seed 11)
 
 The rains have come, and your frogs are ready to whip up their foam nests.
@@ -24,15 +26,19 @@ Oxbow      [~~~~~~  ]  74 cm  15 weeks   14.0 g   8 larvae, 4 fish
 Jobs left (dig or dam): 2
 
 Week 1 forecast: no rain. 6 clutches to lay by week 8.
+> lay lily 2
 Brood #1: 80 eggs in foam at Lily.
 
 Week 1 forecast: no rain. 4 clutches to lay by week 8.
+> lay claypan 4
 Brood #2: 160 eggs in foam at Claypan.
 
 Week 1 forecast: no rain.
+> dig oxbow
 Dug: Oxbow has 84 cm, and lasts 17 weeks.
 
 Week 1 forecast: no rain.
+> next 16
 
 -- Week 1 of 16: no rain --
 
@@ -201,12 +207,15 @@ Lily       80     76     581 mg               242
 The new frogs will lay 348 eggs in 9 clutches. The goal is 40 clutches.
 
 Press Enter to wait for the next rains.
+> dig oxbow
 The frogs have no jobs left this season.
 
 Press Enter to wait for the next rains.
+> dam lily oxbow
 The frogs have no jobs left this season.
 
 Press Enter to wait for the next rains.
+> next
 
 ======== Year 2 of 2 ========
 The frogs have 348 eggs in 9 clutches to lay. The signs point to ordinary

@@ -1,3 +1,5 @@
+# Called frogs are in look and the ledger, and not in the next week's report.
+$ puddles --seed 2
 BEFORE THE PUDDLES DRY (seed 2)
 
 The rains have come, and your frogs are ready to whip up their foam nests.
@@ -24,12 +26,15 @@ Oxbow      [~~~~~~  ]  74 cm  15 weeks   14.0 g   8 larvae, 4 fish
 Jobs left (dig or dam): 2
 
 Week 1 forecast: steady rain. 6 clutches to lay by week 8.
+> lay lily
 Brood #1: 40 eggs in foam at Lily.
 
 Week 1 forecast: steady rain. 5 clutches to lay by week 8.
+> lay sedge 5
 Brood #2: 200 eggs in foam at Sedge.
 
 Week 1 forecast: steady rain.
+> next 6
 
 -- Week 1 of 16: steady rain --
 
@@ -117,9 +122,11 @@ Oxbow      [~~~~~~~~] 108 cm  22 weeks   28.0 g   14 larvae, 4 fish
 Jobs left (dig or dam): 2
 
 Week 7 forecast: a storm (flood).
+> call lily
 Called out of Lily: 23 frogs of 210-482 mg.
 
 Week 7 forecast: a storm (flood).
+> look
 
 -- Week 6 of 16: steady rain --
 
@@ -137,6 +144,7 @@ Oxbow      [~~~~~~~~] 108 cm  22 weeks   28.0 g   14 larvae, 4 fish
 Jobs left (dig or dam): 2
 
 Week 7 forecast: a storm (flood).
+> ledger
 
 Of this year's 240 eggs:
    191  swimming as tadpoles
@@ -146,6 +154,7 @@ Of this year's 240 eggs:
      5  eaten by dragonfly larvae
 
 Week 7 forecast: a storm (flood).
+> next
 
 -- Week 7 of 16: steady rain --
 

@@ -1,3 +1,5 @@
+# Eggs stay in their foam through a call, and hatch as usual.
+$ puddles --seed 2
 BEFORE THE PUDDLES DRY (seed 2)
 
 The rains have come, and your frogs are ready to whip up their foam nests.
@@ -24,9 +26,11 @@ Oxbow      [~~~~~~  ]  74 cm  15 weeks   14.0 g   8 larvae, 4 fish
 Jobs left (dig or dam): 2
 
 Week 1 forecast: steady rain. 6 clutches to lay by week 8.
+> lay wallow
 Brood #1: 40 eggs in foam at Wallow.
 
 Week 1 forecast: steady rain. 5 clutches to lay by week 8.
+> next 5
 
 -- Week 1 of 16: steady rain --
 
@@ -95,12 +99,15 @@ Oxbow      [~~~~~~~~]  97 cm  20 weeks   28.0 g   13 larvae, 4 fish
 Jobs left (dig or dam): 2
 
 Week 6 forecast: steady rain. 5 clutches to lay by week 8.
+> lay wallow 2
 Brood #2: 80 eggs in foam at Wallow.
 
 Week 6 forecast: steady rain. 3 clutches to lay by week 8.
+> call wal
 Called out of Wallow: 29 frogs of 203-493 mg.
 
 Week 6 forecast: steady rain. 3 clutches to lay by week 8.
+> look
 
 -- Week 5 of 16: steady rain --
 
@@ -118,6 +125,7 @@ Oxbow      [~~~~~~~~]  97 cm  20 weeks   28.0 g   13 larvae, 4 fish
 Jobs left (dig or dam): 2
 
 Week 6 forecast: steady rain. 3 clutches to lay by week 8.
+> ledger
 
 Of this year's 240 eggs:
    120  not yet laid
@@ -126,6 +134,7 @@ Of this year's 240 eggs:
      1  eaten by dragonfly larvae
 
 Week 6 forecast: steady rain. 3 clutches to lay by week 8.
+> next
 
 -- Week 6 of 16: steady rain --
 

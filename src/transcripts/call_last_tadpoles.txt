@@ -1,3 +1,5 @@
+# The week after the last tadpoles are called is reported in full.
+$ puddles --seed 59 --years 2
 BEFORE THE PUDDLES DRY (seed 59)
 
 The rains have come, and your frogs are ready to whip up their foam nests.
@@ -24,12 +26,15 @@ Oxbow      [~~~~~~  ]  74 cm  15 weeks   14.0 g   8 larvae, 4 fish
 Jobs left (dig or dam): 2
 
 Week 1 forecast: no rain. 6 clutches to lay by week 8.
+> lay hoofprint 5
 Brood #1: 200 eggs in foam at Hoofprint.
 
 Week 1 forecast: no rain. 1 clutch to lay by week 8.
+> lay rut
 Brood #2: 40 eggs in foam at Rut.
 
 Week 1 forecast: no rain.
+> next 5
 
 -- Week 1 of 16: no rain --
 
@@ -103,9 +108,11 @@ Oxbow      [~~~~~~~~]  97 cm  20 weeks   28.0 g   14 larvae, 6 fish
 Jobs left (dig or dam): 2
 
 Week 6 forecast: steady rain.
+> call rut
 Called out of Rut: 17 frogs of 273-458 mg.
 
 Week 6 forecast: steady rain.
+> next
 
 -- Week 6 of 16: steady rain --
 
@@ -136,9 +143,11 @@ Rut          40     40     334 mg                63
 The new frogs will lay 63 eggs in 2 clutches. The goal is 40 clutches.
 
 Press Enter to wait for the next rains.
+> call rut
 No frogs come out of Rut.
 
 Press Enter to wait for the next rains.
+> next
 
 ======== Year 2 of 2 ========
 The frogs have 63 eggs in 2 clutches to lay. The signs point to ordinary rains.

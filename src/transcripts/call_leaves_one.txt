@@ -1,3 +1,5 @@
+# A single tadpole that stays is given with its weight.
+$ puddles --seed 3
 BEFORE THE PUDDLES DRY (seed 3)
 
 The rains have come, and your frogs are ready to whip up their foam nests.
@@ -24,9 +26,11 @@ Oxbow      [~~~~~~  ]  74 cm  15 weeks   14.0 g   8 larvae, 4 fish
 Jobs left (dig or dam): 2
 
 Week 1 forecast: steady rain. 6 clutches to lay by week 8.
+> lay rut
 Brood #1: 40 eggs in foam at Rut.
 
 Week 1 forecast: steady rain. 5 clutches to lay by week 8.
+> next 4
 
 -- Week 1 of 16: steady rain --
 
@@ -81,10 +85,12 @@ Oxbow      [~~~~~~~ ]  92 cm  19 weeks   28.0 g   12 larvae, 4 fish
 Jobs left (dig or dam): 2
 
 Week 5 forecast: steady rain. 5 clutches to lay by week 8.
+> call rut
 Called out of Rut: 37 frogs of 201-488 mg.
 Too small to leave: 1 tadpole of 196 mg. A frog needs 200 mg.
 
 Week 5 forecast: steady rain. 5 clutches to lay by week 8.
+> look
 
 -- Week 4 of 16: no rain --
 

@@ -1,3 +1,5 @@
+# The tadpoles that stay are counted after the frogs, and at each later call.
+$ puddles --seed 11
 BEFORE THE PUDDLES DRY (seed 11)
 
 The rains have come, and your frogs are ready to whip up their foam nests.
@@ -24,15 +26,19 @@ Oxbow      [~~~~~~  ]  74 cm  15 weeks   14.0 g   8 larvae, 4 fish
 Jobs left (dig or dam): 2
 
 Week 1 forecast: no rain. 6 clutches to lay by week 8.
+> lay hoofprint
 Brood #1: 40 eggs in foam at Hoofprint.
 
 Week 1 forecast: no rain. 5 clutches to lay by week 8.
+> lay claypan 3
 Brood #2: 120 eggs in foam at Claypan.
 
 Week 1 forecast: no rain. 2 clutches to lay by week 8.
+> lay lily 2
 Brood #3: 80 eggs in foam at Lily.
 
 Week 1 forecast: no rain.
+> next 5
 
 -- Week 1 of 16: no rain --
 
@@ -109,14 +115,17 @@ Oxbow      [~~~~    ]  55 cm  11 weeks   28.0 g   13 larvae, 4 fish
 Jobs left (dig or dam): 2
 
 Week 6 forecast: steady rain.
+> call lily
 Called out of Lily: 57 frogs of 203-489 mg.
 Too small to leave: 20 tadpoles of 138-197 mg. A frog needs 200 mg.
 
 Week 6 forecast: steady rain.
+> call lily
 No frogs come out of Lily.
 Too small to leave: 20 tadpoles of 138-197 mg. A frog needs 200 mg.
 
 Week 6 forecast: steady rain.
+> ledger
 
 Of this year's 240 eggs:
     20  swimming as tadpoles

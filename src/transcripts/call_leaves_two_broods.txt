@@ -1,3 +1,5 @@
+# Those that stay are counted from each brood of the pool, but eggs aren't.
+$ puddles --seed 3
 BEFORE THE PUDDLES DRY (seed 3)
 
 The rains have come, and your frogs are ready to whip up their foam nests.
@@ -24,12 +26,15 @@ Oxbow      [~~~~~~  ]  74 cm  15 weeks   14.0 g   8 larvae, 4 fish
 Jobs left (dig or dam): 2
 
 Week 1 forecast: steady rain. 6 clutches to lay by week 8.
+> lay wallow
 Brood #1: 40 eggs in foam at Wallow.
 
 Week 1 forecast: steady rain. 5 clutches to lay by week 8.
+> lay sedge
 Brood #2: 40 eggs in foam at Sedge.
 
 Week 1 forecast: steady rain. 4 clutches to lay by week 8.
+> next 2
 
 -- Week 1 of 16: steady rain --
 
@@ -60,9 +65,11 @@ Oxbow      [~~~~~~~ ]  96 cm  20 weeks   28.0 g   10 larvae, 4 fish
 Jobs left (dig or dam): 2
 
 Week 3 forecast: showers. 4 clutches to lay by week 8.
+> lay wallow
 Brood #3: 40 eggs in foam at Wallow.
 
 Week 3 forecast: showers. 3 clutches to lay by week 8.
+> next 2
 
 -- Week 3 of 16: showers --
 
@@ -95,13 +102,16 @@ Oxbow      [~~~~~~~ ]  92 cm  19 weeks   28.0 g   12 larvae, 4 fish
 Jobs left (dig or dam): 2
 
 Week 5 forecast: steady rain. 3 clutches to lay by week 8.
+> lay wallow
 Brood #4: 40 eggs in foam at Wallow.
 
 Week 5 forecast: steady rain. 2 clutches to lay by week 8.
+> call wallow
 Called out of Wallow: 29 frogs of 200-372 mg.
 Too small to leave: 41 tadpoles of 43-199 mg. A frog needs 200 mg.
 
 Week 5 forecast: steady rain. 2 clutches to lay by week 8.
+> look
 
 -- Week 4 of 16: no rain --
 
@@ -120,6 +130,7 @@ Oxbow      [~~~~~~~ ]  92 cm  19 weeks   28.0 g   12 larvae, 4 fish
 Jobs left (dig or dam): 2
 
 Week 5 forecast: steady rain. 2 clutches to lay by week 8.
+> call oxbow
 No frogs come out of Oxbow.
 
 Week 5 forecast: steady rain. 2 clutches to lay by week 8.

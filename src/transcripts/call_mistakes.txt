@@ -1,3 +1,5 @@
+# Mistaken calls, and calls to pools without tadpoles, cost nothing.
+$ puddles --seed 11
 BEFORE THE PUDDLES DRY (seed 11)
 
 The rains have come, and your frogs are ready to whip up their foam nests.
@@ -24,19 +26,27 @@ Oxbow      [~~~~~~  ]  74 cm  15 weeks   14.0 g   8 larvae, 4 fish
 Jobs left (dig or dam): 2
 
 Week 1 forecast: no rain. 6 clutches to lay by week 8.
+> call
 Name one pool, as in: call lily
+> call creek
 Name one pool, as in: call lily
+> call lily 2
 Name one pool, as in: call lily
+> call lily sedge
 Name one pool, as in: call lily
+> call oxbow
 No frogs come out of Oxbow.
 
 Week 1 forecast: no rain. 6 clutches to lay by week 8.
+> lay rut
 Brood #1: 40 eggs in foam at Rut.
 
 Week 1 forecast: no rain. 5 clutches to lay by week 8.
+> call rut
 No frogs come out of Rut.
 
 Week 1 forecast: no rain. 5 clutches to lay by week 8.
+> ledger
 
 Of this year's 240 eggs:
    200  not yet laid

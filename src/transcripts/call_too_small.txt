@@ -1,3 +1,5 @@
+# A call that brings out no frogs says that the pool's tadpoles stayed.
+$ puddles --seed 2
 BEFORE THE PUDDLES DRY (seed 2)
 
 The rains have come, and your frogs are ready to whip up their foam nests.
@@ -24,9 +26,11 @@ Oxbow      [~~~~~~  ]  74 cm  15 weeks   14.0 g   8 larvae, 4 fish
 Jobs left (dig or dam): 2
 
 Week 1 forecast: steady rain. 6 clutches to lay by week 8.
+> lay oxbow
 Brood #1: 40 eggs in foam at Oxbow.
 
 Week 1 forecast: steady rain. 5 clutches to lay by week 8.
+> next 3
 
 -- Week 1 of 16: steady rain --
 
@@ -70,10 +74,12 @@ Oxbow      [~~~~~~~ ]  91 cm  19 weeks   26.7 g   11 larvae, 4 fish
 Jobs left (dig or dam): 2
 
 Week 4 forecast: no rain. 5 clutches to lay by week 8.
+> call oxbow
 No frogs come out of Oxbow.
 Too small to leave: 9 tadpoles of 64-131 mg. A frog needs 200 mg.
 
 Week 4 forecast: no rain. 5 clutches to lay by week 8.
+> next
 
 -- Week 4 of 16: no rain --
 

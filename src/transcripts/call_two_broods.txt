@@ -1,3 +1,5 @@
+# A call empties both broods of a pool, and a second call finds none.
+$ puddles --seed 3
 BEFORE THE PUDDLES DRY (seed 3)
 
 The rains have come, and your frogs are ready to whip up their foam nests.
@@ -24,15 +26,19 @@ Oxbow      [~~~~~~  ]  74 cm  15 weeks   14.0 g   8 larvae, 4 fish
 Jobs left (dig or dam): 2
 
 Week 1 forecast: steady rain. 6 clutches to lay by week 8.
+> lay claypan
 Brood #1: 40 eggs in foam at Claypan.
 
 Week 1 forecast: steady rain. 5 clutches to lay by week 8.
+> lay claypan
 Brood #2: 40 eggs in foam at Claypan.
 
 Week 1 forecast: steady rain. 4 clutches to lay by week 8.
+> lay lily 4
 Brood #3: 160 eggs in foam at Lily.
 
 Week 1 forecast: steady rain.
+> next 5
 
 -- Week 1 of 16: steady rain --
 
@@ -111,12 +117,15 @@ Oxbow      [~~~~~~~~] 110 cm  22 weeks   28.0 g   13 larvae, 4 fish
 Jobs left (dig or dam): 2
 
 Week 6 forecast: no rain.
+> CALL C
 Called out of Claypan: 37 frogs of 234-497 mg.
 
 Week 6 forecast: no rain.
+> call claypan
 No frogs come out of Claypan.
 
 Week 6 forecast: no rain.
+> look
 
 -- Week 5 of 16: a storm --
 
@@ -135,6 +144,7 @@ Oxbow      [~~~~~~~~] 110 cm  22 weeks   28.0 g   13 larvae, 4 fish
 Jobs left (dig or dam): 2
 
 Week 6 forecast: no rain.
+> next
 
 -- Week 6 of 16: no rain --
 

@@ -1,3 +1,5 @@
+# A last tadpole is called out when no jobs are left.
+$ puddles --seed 37
 BEFORE THE PUDDLES DRY (seed 37)
 
 The rains have come, and your frogs are ready to whip up their foam nests.
@@ -24,18 +26,23 @@ Oxbow      [~~~~~~  ]  74 cm  15 weeks   14.0 g   8 larvae, 4 fish
 Jobs left (dig or dam): 2
 
 Week 1 forecast: a storm. 6 clutches to lay by week 8.
+> lay hoofprint
 Brood #1: 40 eggs in foam at Hoofprint.
 
 Week 1 forecast: a storm. 5 clutches to lay by week 8.
+> lay lily 5
 Brood #2: 200 eggs in foam at Lily.
 
 Week 1 forecast: a storm.
+> dam lily oxbow
 Dammed: Lily to Oxbow, through week 2.
 
 Week 1 forecast: a storm.
+> dig sedge
 Dug: Sedge has 32 cm, and lasts 8 weeks.
 
 Week 1 forecast: a storm.
+> next 5
 
 -- Week 1 of 16: a storm --
 
@@ -111,9 +118,11 @@ Oxbow      [~~~~~~~~] 110 cm  22 weeks   28.0 g   13 larvae, 6 fish
 Jobs left (dig or dam): 0
 
 Week 6 forecast: steady rain.
+> call hoofprint
 Called out of Hoofprint: 1 frog of 347 mg.
 
 Week 6 forecast: steady rain.
+> look
 
 -- Week 5 of 16: showers --
 

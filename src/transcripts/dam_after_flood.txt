@@ -1,3 +1,5 @@
+# A dam that's built after a flood leaves that week's news as it was.
+$ puddles --seed 21
 BEFORE THE PUDDLES DRY (seed 21)
 
 The rains have come, and your frogs are ready to whip up their foam nests.
@@ -24,6 +26,7 @@ Oxbow      [~~~~~~  ]  74 cm  15 weeks   14.0 g   8 larvae, 4 fish
 Jobs left (dig or dam): 2
 
 Week 1 forecast: a storm. 6 clutches to lay by week 8.
+> next 2
 
 -- Week 1 of 16: a storm --
 
@@ -53,9 +56,11 @@ Oxbow      [~~~~~~~~] 110 cm  22 weeks   28.0 g   10 larvae, 6 fish
 Jobs left (dig or dam): 2
 
 Week 3 forecast: steady rain (flood). 6 clutches to lay by week 8.
+> dam lily oxbow
 Dammed: Lily to Oxbow, through week 4.
 
 Week 3 forecast: steady rain (flood). 6 clutches to lay by week 8.
+> look
 
 -- Week 2 of 16: a storm --
 A flood joins Oxbow to the creek, Lily to Oxbow, Wallow to Lily and Claypan to
@@ -74,6 +79,7 @@ Jobs left (dig or dam): 1
 Dammed: Lily to Oxbow, through week 4.
 
 Week 3 forecast: steady rain (flood). 6 clutches to lay by week 8.
+> next
 
 -- Week 3 of 16: steady rain --
 A flood joins Oxbow to the creek, Wallow to Lily and Claypan to Sedge.

@@ -1,3 +1,5 @@
+# A dam ends with the season, whose last report has no jobs.
+$ puddles --seed 219 --years 1
 BEFORE THE PUDDLES DRY (seed 219)
 
 The rains have come, and your frogs are ready to whip up their foam nests.
@@ -24,6 +26,7 @@ Oxbow      [~~~~~~  ]  74 cm  15 weeks   14.0 g   8 larvae, 4 fish
 Jobs left (dig or dam): 2
 
 Week 1 forecast: showers. 6 clutches to lay by week 8.
+> next 7
 
 -- Week 1 of 16: steady rain --
 
@@ -110,9 +113,11 @@ Oxbow      [~~~~~~~~] 110 cm  22 weeks   28.0 g   15 larvae, 4 fish
 Jobs left (dig or dam): 2
 
 Week 8 forecast: a storm (flood). 6 clutches to lay now or never!
+> lay lily 6
 Brood #1: 240 eggs in foam at Lily.
 
 Week 8 forecast: a storm (flood).
+> next 8
 
 -- Week 8 of 16: steady rain --
 
@@ -222,9 +227,11 @@ Oxbow      [~~~~~~~~] 105 cm  21 weeks   28.0 g   23 larvae, 4 fish
 Jobs left (dig or dam): 2
 
 Week 16 forecast: showers.
+> dam lily oxbow
 Dammed: Lily to Oxbow, through week 16.
 
 Week 16 forecast: showers.
+> next
 
 -- Week 16 of 16: showers --
 

@@ -1,3 +1,5 @@
+# A nest is saved only where no other channel floods its pool.
+$ puddles --seed 21
 BEFORE THE PUDDLES DRY (seed 21)
 
 The rains have come, and your frogs are ready to whip up their foam nests.
@@ -24,6 +26,7 @@ Oxbow      [~~~~~~  ]  74 cm  15 weeks   14.0 g   8 larvae, 4 fish
 Jobs left (dig or dam): 2
 
 Week 1 forecast: a storm. 6 clutches to lay by week 8.
+> next
 
 -- Week 1 of 16: a storm --
 
@@ -38,18 +41,23 @@ Oxbow      [~~~~~~~~] 101 cm  21 weeks   27.4 g   9 larvae, 4 fish
 Jobs left (dig or dam): 2
 
 Week 2 forecast: a storm (flood). 6 clutches to lay by week 8.
+> lay lily
 Brood #1: 40 eggs in foam at Lily.
 
 Week 2 forecast: a storm (flood). 5 clutches to lay by week 8.
+> lay oxbow
 Brood #2: 40 eggs in foam at Oxbow.
 
 Week 2 forecast: a storm (flood). 4 clutches to lay by week 8.
+> dam lily oxbow
 Dammed: Lily to Oxbow, through week 3.
 
 Week 2 forecast: a storm (flood). 4 clutches to lay by week 8.
+> dam o cr
 Dammed: Oxbow to the creek, through week 3.
 
 Week 2 forecast: a storm (flood). 4 clutches to lay by week 8.
+> next
 
 -- Week 2 of 16: a storm --
 A flood joins Wallow to Lily and Claypan to Sedge.
@@ -71,6 +79,7 @@ Dammed: Oxbow to the creek, through week 3.
 Dammed: Lily to Oxbow, through week 3.
 
 Week 3 forecast: steady rain (flood). 4 clutches to lay by week 8.
+> ledger
 
 Of this year's 240 eggs:
    160  not yet laid

@@ -1,3 +1,5 @@
+# Two dams keep fish out of Lily for two weeks, and no longer.
+$ puddles --seed 33
 BEFORE THE PUDDLES DRY (seed 33)
 
 The rains have come, and your frogs are ready to whip up their foam nests.
@@ -24,6 +26,7 @@ Oxbow      [~~~~~~  ]  74 cm  15 weeks   14.0 g   8 larvae, 4 fish
 Jobs left (dig or dam): 2
 
 Week 1 forecast: a storm. 6 clutches to lay by week 8.
+> next
 
 -- Week 1 of 16: a storm --
 
@@ -38,15 +41,19 @@ Oxbow      [~~~~~~~~] 101 cm  21 weeks   27.4 g   9 larvae, 4 fish
 Jobs left (dig or dam): 2
 
 Week 2 forecast: a storm (flood). 6 clutches to lay by week 8.
+> lay lily 2
 Brood #1: 80 eggs in foam at Lily.
 
 Week 2 forecast: a storm (flood). 4 clutches to lay by week 8.
+> dam oxbow lily
 Dammed: Lily to Oxbow, through week 3.
 
 Week 2 forecast: a storm (flood). 4 clutches to lay by week 8.
+> DAM w l
 Dammed: Wallow to Lily, through week 3.
 
 Week 2 forecast: a storm (flood). 4 clutches to lay by week 8.
+> next
 
 -- Week 2 of 16: a storm --
 A flood joins Oxbow to the creek and Claypan to Sedge.
@@ -67,12 +74,14 @@ Dammed: Lily to Oxbow, through week 3.
 Dammed: Wallow to Lily, through week 3.
 
 Week 3 forecast: a storm (high flood). 4 clutches to lay by week 8.
+> ledger
 
 Of this year's 240 eggs:
    160  not yet laid
     80  swimming as tadpoles
 
 Week 3 forecast: a storm (high flood). 4 clutches to lay by week 8.
+> next 2
 
 -- Week 3 of 16: a storm --
 A high flood joins Oxbow to the creek, Rut to Wallow, Sedge to Oxbow and

@@ -1,3 +1,5 @@
+# A dry pool is dug, and the nest in it hatches.
+$ puddles --seed 11
 BEFORE THE PUDDLES DRY (seed 11)
 
 The rains have come, and your frogs are ready to whip up their foam nests.
@@ -24,6 +26,7 @@ Oxbow      [~~~~~~  ]  74 cm  15 weeks   14.0 g   8 larvae, 4 fish
 Jobs left (dig or dam): 2
 
 Week 1 forecast: no rain. 6 clutches to lay by week 8.
+> next 5
 
 -- Week 1 of 16: no rain --
 
@@ -86,13 +89,16 @@ Oxbow      [~~~~    ]  55 cm  11 weeks   28.0 g   13 larvae, 4 fish
 Jobs left (dig or dam): 2
 
 Week 6 forecast: steady rain. 6 clutches to lay by week 8.
+> lay rut
 Brood #1: 40 eggs in foam at Rut.
 That pool is dry. The foam will last only if it fills within two weeks.
 
 Week 6 forecast: steady rain. 5 clutches to lay by week 8.
+> dig rut
 Dug: Rut has 10 cm, and lasts 2 weeks.
 
 Week 6 forecast: steady rain. 5 clutches to lay by week 8.
+> look
 
 -- Week 5 of 16: no rain --
 
@@ -108,6 +114,7 @@ Oxbow      [~~~~    ]  55 cm  11 weeks   28.0 g   13 larvae, 4 fish
 Jobs left (dig or dam): 1
 
 Week 6 forecast: steady rain. 5 clutches to lay by week 8.
+> next
 
 -- Week 6 of 16: showers --
 

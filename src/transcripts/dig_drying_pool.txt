@@ -1,3 +1,5 @@
+# A drying pool is dug, and look shows it with the week's news.
+$ puddles --seed 11
 BEFORE THE PUDDLES DRY (seed 11)
 
 The rains have come, and your frogs are ready to whip up their foam nests.
@@ -24,9 +26,11 @@ Oxbow      [~~~~~~  ]  74 cm  15 weeks   14.0 g   8 larvae, 4 fish
 Jobs left (dig or dam): 2
 
 Week 1 forecast: no rain. 6 clutches to lay by week 8.
+> lay claypan 2
 Brood #1: 80 eggs in foam at Claypan.
 
 Week 1 forecast: no rain. 4 clutches to lay by week 8.
+> next 3
 
 -- Week 1 of 16: no rain --
 
@@ -68,9 +72,11 @@ Oxbow      [~~~~~   ]  59 cm  12 weeks   28.0 g   11 larvae, 4 fish
 Jobs left (dig or dam): 2
 
 Week 4 forecast: no rain. 4 clutches to lay by week 8.
+> dig claypan
 Dug: Claypan has 14 cm, and lasts 3 weeks.
 
 Week 4 forecast: no rain. 4 clutches to lay by week 8.
+> look
 
 -- Week 3 of 16: no rain --
 
@@ -86,6 +92,7 @@ Oxbow      [~~~~~   ]  59 cm  12 weeks   28.0 g   11 larvae, 4 fish
 Jobs left (dig or dam): 1
 
 Week 4 forecast: no rain. 4 clutches to lay by week 8.
+> next 2
 
 -- Week 4 of 16: showers --
 
@@ -114,6 +121,7 @@ Oxbow      [~~~~    ]  55 cm  11 weeks   28.0 g   13 larvae, 4 fish
 Jobs left (dig or dam): 1
 
 Week 6 forecast: steady rain. 4 clutches to lay by week 8.
+> ledger
 
 Of this year's 240 eggs:
    160  not yet laid

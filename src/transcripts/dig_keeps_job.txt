@@ -1,3 +1,5 @@
+# A refused dig leaves both jobs, and having none is the first reason given.
+$ puddles --seed 24
 BEFORE THE PUDDLES DRY (seed 24)
 
 The rains have come, and your frogs are ready to whip up their foam nests.
@@ -24,6 +26,7 @@ Oxbow      [~~~~~~  ]  74 cm  15 weeks   14.0 g   8 larvae, 4 fish
 Jobs left (dig or dam): 2
 
 Week 1 forecast: steady rain. 6 clutches to lay by week 8.
+> next 5
 
 -- Week 1 of 16: a storm --
 
@@ -89,15 +92,19 @@ Oxbow      [~~~~~~~~] 110 cm  22 weeks   28.0 g   13 larvae, 6 fish
 Jobs left (dig or dam): 2
 
 Week 6 forecast: steady rain. 6 clutches to lay by week 8.
+> dig sedge
 Sedge is already full.
 
 Week 6 forecast: steady rain. 6 clutches to lay by week 8.
+> dam lily oxbow
 Dammed: Lily to Oxbow, through week 7.
 
 Week 6 forecast: steady rain. 6 clutches to lay by week 8.
+> dam sedge oxbow
 Dammed: Sedge to Oxbow, through week 7.
 
 Week 6 forecast: steady rain. 6 clutches to lay by week 8.
+> dig sedge
 The frogs have no jobs left this season.
 
 Week 6 forecast: steady rain. 6 clutches to lay by week 8.

@@ -1,3 +1,5 @@
+# A pool that shows the depth of its brim can't be dug, and no job is used.
+$ puddles --seed 7
 BEFORE THE PUDDLES DRY (seed 7)
 
 The rains have come, and your frogs are ready to whip up their foam nests.
@@ -24,6 +26,7 @@ Oxbow      [~~~~~~  ]  74 cm  15 weeks   14.0 g   8 larvae, 4 fish
 Jobs left (dig or dam): 2
 
 Week 1 forecast: steady rain. 6 clutches to lay by week 8.
+> next 5
 
 -- Week 1 of 16: steady rain --
 
@@ -92,9 +95,11 @@ Oxbow      [~~~~~~~~] 110 cm  22 weeks   28.0 g   14 larvae, 10 fish
 Jobs left (dig or dam): 2
 
 Week 6 forecast: steady rain (flood). 6 clutches to lay by week 8.
+> dig lily
 Lily is already full.
 
 Week 6 forecast: steady rain (flood). 6 clutches to lay by week 8.
+> look
 
 -- Week 5 of 16: a storm --
 A flood joins Oxbow to the creek, Lily to Oxbow, Wallow to Lily and Claypan to

@@ -1,3 +1,5 @@
+# A pool that shows 1 cm less than its brim can be dug, once.
+$ puddles --seed 67
 BEFORE THE PUDDLES DRY (seed 67)
 
 The rains have come, and your frogs are ready to whip up their foam nests.
@@ -24,6 +26,7 @@ Oxbow      [~~~~~~  ]  74 cm  15 weeks   14.0 g   8 larvae, 4 fish
 Jobs left (dig or dam): 2
 
 Week 1 forecast: a storm. 6 clutches to lay by week 8.
+> next 4
 
 -- Week 1 of 16: a storm --
 
@@ -80,9 +83,11 @@ Oxbow      [~~~~~~~~] 110 cm  22 weeks   28.0 g   13 larvae, 10 fish
 Jobs left (dig or dam): 2
 
 Week 5 forecast: showers. 6 clutches to lay by week 8.
+> dig lily
 Lily is already full.
 
 Week 5 forecast: showers. 6 clutches to lay by week 8.
+> next
 
 -- Week 5 of 16: showers --
 
@@ -97,12 +102,15 @@ Oxbow      [~~~~~~~~] 110 cm  22 weeks   28.0 g   14 larvae, 10 fish
 Jobs left (dig or dam): 2
 
 Week 6 forecast: showers. 6 clutches to lay by week 8.
+> dig lily
 Dug: Lily has 85 cm, and lasts 17 weeks.
 
 Week 6 forecast: showers. 6 clutches to lay by week 8.
+> dig lily
 Lily is already full.
 
 Week 6 forecast: showers. 6 clutches to lay by week 8.
+> look
 
 -- Week 5 of 16: showers --
 

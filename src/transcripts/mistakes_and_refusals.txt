@@ -1,3 +1,5 @@
+# Mistaken and refused jobs cost nothing.
+$ puddles --seed 11
 BEFORE THE PUDDLES DRY (seed 11)
 
 The rains have come, and your frogs are ready to whip up their foam nests.
@@ -24,30 +26,43 @@ Oxbow      [~~~~~~  ]  74 cm  15 weeks   14.0 g   8 larvae, 4 fish
 Jobs left (dig or dam): 2
 
 Week 1 forecast: no rain. 6 clutches to lay by week 8.
+> dig
 Name one pool, as in: dig claypan
+> dig creek
 Name one pool, as in: dig claypan
+> dig lily 2
 Name one pool, as in: dig claypan
+> dam lily
 Name both ends of one channel, as in: dam lily oxbow
+> dam rut lily
 Name both ends of one channel, as in: dam lily oxbow
+> dam oxbow c
 Name both ends of one channel, as in: dam lily oxbow
+> dig hoofprint
 Hoofprint is already full.
 
 Week 1 forecast: no rain. 6 clutches to lay by week 8.
+> dam c s
 Dammed: Claypan to Sedge, through week 2.
 
 Week 1 forecast: no rain. 6 clutches to lay by week 8.
+> dam sedge claypan
 That channel is already dammed.
 
 Week 1 forecast: no rain. 6 clutches to lay by week 8.
+> dig claypan
 Dug: Claypan has 25 cm, and lasts 5 weeks.
 
 Week 1 forecast: no rain. 6 clutches to lay by week 8.
+> dig claypan
 The frogs have no jobs left this season.
 
 Week 1 forecast: no rain. 6 clutches to lay by week 8.
+> dam c s
 The frogs have no jobs left this season.
 
 Week 1 forecast: no rain. 6 clutches to lay by week 8.
+> look
 
 -- The first rains have filled the pools --
 
