@@ -39,7 +39,9 @@ test "the game ends quietly with its input, and refuses a bad option" with scena
     expect ended.exit_code == 0 and ended.stderr == ""
     expect ended.stdout.contains("That isn't a command") and ended.stdout.contains("stop playing")
     expect run_command("--seed frog").exit_code == 2
-    expect run_command("--years 0").exit_code == 2
+
+    refused = run_command("--years 0")
+    expect refused.exit_code == 2 and refused.stdout == "" and refused.stderr.contains("--years")
   })
 }
 
