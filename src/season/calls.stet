@@ -3,6 +3,8 @@ part of season
 
 // Returns the weights of the pool's tadpoles, from all of its broods.
 pub fn Season.tadpoles_mg_in(self, site: Site) -> List<Size> {
+  claim result.size == crowd(site, @broods)
+
   @broods.flat_map(brood => if brood.site == site { brood.tadpoles_mg() } else { [] })
 }
 
@@ -45,10 +47,14 @@ pub spec fn Season.has_called(self, was: Season, site: Site) -> Bool {
     and @jobs_left == was.jobs_left
     and @eggs_in_hand == was.eggs_in_hand
     and @never_laid == was.never_laid
-    and @broods.size == was.broods.size
-    and every at, brood in was.broods {
-      if brood.site == site { @broods[at].was_called(brood) } else { @broods[at] == brood }
-    }
+    and were_called(was.broods, @broods, site)
+}
+
+// Says whether each of the pool's broods has been called, and the others are as they were.
+spec fn were_called(was: [Brood], now: [Brood], site: Site) -> Bool {
+  now.size == was.size and every at, brood in was {
+    if brood.site == site { now[at].was_called(brood) } else { now[at] == brood }
+  }
 }
 
 // Each tadpole that a called pool had is a new frog or is still there, and then it's too small.
