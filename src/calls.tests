@@ -2,6 +2,7 @@
 import random
 import ./brood { Brood }
 import ./marsh { Site }
+import ./reading { count_before, find_row }
 import ./report
 import ./session { Session }
 
@@ -10,16 +11,8 @@ data Record { frogs: Int = 0, this_week: Int = 0 }
 
 // Adds up the counts in phrases such as "3 frogs of 201-267 mg", for this noun.
 fn count_in(lines: [Text], noun: Str) -> Int {
-  text = lines.join(" ").replace(",", "")
-  words = text.words().list()
-  var count = 0
-  for at, word in words {
-    if word.trim_suffix("s") == noun and words[at + 1] == "of" {
-      count += words[at - 1].to_int() else panic("a count comes before its noun")
-    }
-  }
-
-  count
+  text = lines.join(" ")
+  count_before(text, "{noun} of") + count_before(text, "{noun}s of")
 }
 
 // Returns the weights of the brood's tadpoles and frogs together, from the lightest.
@@ -129,9 +122,7 @@ fn expect_whole_pool_counted(session: Session, site: Site) {
 // Returns how many tadpoles `look` lists under the pool's row.
 fn tadpoles_shown(edit session: Session, site: Site) -> Int {
   lines = session.answer("look")
-  row = lines.find_where(line => line.starts_with(site.title) and line.contains("["))
-    else panic("every pool has a row")
-  below = lines[row + 1..]
+  below = lines[find_row(lines, site) + 1..]
   end = below.find_where(line => not line.starts_with(" ")) else below.size
   count_in(below[..end], "tadpole")
 }

@@ -1,6 +1,7 @@
 // Plays games with jobs at random, and checks what they print against a plain record of the jobs.
 import random
 import ./marsh { Channel, Site }
+import ./reading { count_before, find_row }
 import ./report
 import ./session { Session }
 
@@ -106,10 +107,7 @@ test "jobs are answered, counted and reported as the record says, year after yea
 // Returns the depth in the pool's row of `look`, which is 0 for a dry one.
 fn shown_cm(edit session: Session, site: Site) -> Int {
   lines = session.answer("look")
-  row = lines.first_where(line => line.starts_with(site.title) and line.contains("["))
-    else panic("every pool has a row")
-  (start, some(_)) = row.cut_text(" cm") else return 0
-  start.words().last()?.to_int() else panic("a number comes before its unit")
+  count_before(lines[find_row(lines, site)], "cm")
 }
 
 test "a dig uses a job just when the pool then shows deeper, and only a full one doesn't" {

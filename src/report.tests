@@ -1,5 +1,6 @@
 import random
 import ./helpers { busy_weeks, pass_weeks, season_with }
+import ./reading { count_before, find_row }
 import ./tadpole { Tadpole }
 
 test "a flood's report says what it joined, and where fish are new" {
@@ -56,12 +57,7 @@ test "each frog is reported once, in the week that it leaves" {
   while not season.is_over() {
     before = copy season
     season.pass_week()
-    for line in brood_lines(before, season) {
-      words = line.words().list()
-      if words.find_where(word => word.starts_with("frog")) is some(at) {
-        reported += words[at - 1].to_int() else panic("a count comes before its noun")
-      }
-    }
+    reported += count_before(brood_lines(before, season).join(" "), "frog")
   }
 
   expect 0 < reported == season.ledger().frogs
@@ -89,12 +85,6 @@ test "undersized frogs are said to hurry, and a long list of losses starts a new
     "  #4: None left in the water. 1 frog of 210 mg hurried out!",
     "      Lost: 1 starved, 1 eaten by dragonfly larvae.",
   ]
-}
-
-// Returns the number just before these words, or 0 if they aren't there.
-fn figure(text: Str, words: Str) -> Int {
-  (start, some(_)) = text.cut_text(" {words}") else return 0
-  start.words().last()?.to_int() else panic("a number comes before its words")
 }
 
 // What a report says of one brood, and the pool that it's listed under.
@@ -126,10 +116,11 @@ test "a week's report follows each brood that was in the water, and accounts for
 
       now = after.broods[at]
       (news, losses) = entry.news.cut_text("Lost:")
-      expect figure(news, "egg") == now.eggs and figure(news, "tadpole") == now.tadpoles.size
-      expect figure(news, "frog") == now.frogs_mg.size - was.frogs_mg.size
+      expect count_before(news, "egg") == now.eggs
+        and count_before(news, "tadpole") == now.tadpoles.size
+      expect count_before(news, "frog") == now.frogs_mg.size - was.frogs_mg.size
       for cause in Cause.all {
-        expect was.lost.to(cause) + figure(losses else "", cause.words) == now.lost.to(cause)
+        expect was.lost.to(cause) + count_before(losses else "", cause.words) == now.lost.to(cause)
       }
     }
   }
@@ -140,13 +131,13 @@ test "each pool's row gives its water, its algae and its predators" {
     lines = week(before, after)
     for site in Site.all {
       pool = after.marsh.pool(site)
-      shown = lines.first_where(line => line.starts_with(site.title) and line.contains("["))
-        else panic("every pool has a row")
+      shown = lines[find_row(lines, site)]
       expect shown.ends_with("dry") == pool.is_dry()
-      expect 0 <= 10 * figure(shown, "cm") - pool.depth_mm < 10
-      expect figure(shown, "week") == after.marsh.weeks_of_water(site)
+      expect 0 <= 10 * count_before(shown, "cm") - pool.depth_mm < 10
+      expect count_before(shown, "week") == after.marsh.weeks_of_water(site)
       expect pool.is_dry() or shown.contains(" {prose.grams(after.algae.mg_in(site))}")
-      expect figure(shown, "larva") == pool.larvae and figure(shown, "fish") == pool.fish
+      expect count_before(shown, "larva") == pool.larvae
+        and count_before(shown, "fish") == pool.fish
     }
   }
 }
