@@ -1,4 +1,5 @@
 import random
+import ./helpers { deal_clutches }
 import ./tadpole { Tadpole }
 import ./weather { Sky }
 
@@ -20,9 +21,7 @@ fn finish_season(edit game: Game) -> List<Sky?> {
   skies
 }
 
-fn spread(edit game: Game) {
-  for at in 0..game.season.clutches_in_hand() { game.lay(Site.all[at % 6], 1) }
-}
+const all_but_oxbow: List<Site> = [:hoofprint, :rut, :claypan, :wallow, :sedge, :lily]
 
 test "a year without frogs ends the game" {
   var game = Game(1, 7)
@@ -33,7 +32,7 @@ test "a year without frogs ends the game" {
 
 test "the frogs' weights set next year's eggs, and the game ends with its last year" {
   var game = Game(1, 2), expected = 0
-  spread(edit game)
+  deal_clutches(edit game, all_but_oxbow)
   _ = finish_season(edit game)
   for brood in game.season.broods {
     for weight_mg in brood.frogs_mg { expected += 1 + (weight_mg - 200) / 150 }
@@ -41,7 +40,7 @@ test "the frogs' weights set next year's eggs, and the game ends with its last y
 
   game.start_next_year()
   expect game.year() == 2 and game.season.ledger().eggs == expected
-  spread(edit game)
+  deal_clutches(edit game, all_but_oxbow)
   _ = finish_season(edit game)
   expect game.ending() == :out_of_years
   expect game.results().map(year => year.eggs) == [240, expected]
@@ -49,7 +48,7 @@ test "the frogs' weights set next year's eggs, and the game ends with its last y
 
 test "what the player lays doesn't change the weather" (seed: Int) {
   var idle = Game(seed, 1), busy = Game(seed, 1)
-  spread(edit busy)
+  deal_clutches(edit busy, all_but_oxbow)
   expect finish_season(edit idle) == finish_season(edit busy)
 }
 

@@ -1,7 +1,19 @@
+// Helps tests to set up broods, seasons and games.
 import random
+import ./brood { Brood }
+import ./game { Game }
 import ./marsh { Marsh, Site }
 import ./season { Season }
+import ./tadpole { Fate, Tadpole }
 import ./weather { Sky, Weather, Week, season_weeks }
+
+// Returns a brood that has one tadpole of each of these weights.
+pub fn brood_weighing(site: Site, weights_mg: List<Size>) -> Brood {
+  var brood = Brood(site, weights_mg.size), luck = random.new(1)
+  brood.hatch(edit luck)
+  brood.settle(weights_mg.map(weight_mg => Fate.lives(Tadpole { weight_mg, vigor: 100 })))
+  brood
+}
 
 // Returns a first season that has these skies, as forecast, and then repeats the last of them.
 pub fn season_with(skies: [Sky], eggs: Size = 240, seed: Int = 1) -> Season {
@@ -33,4 +45,9 @@ pub fn busy_weeks(seed: Int) -> List<(Season, Season)> {
   }
 
   weeks
+}
+
+// Lays every clutch in hand, dealing them around these pools one at a time.
+pub fn deal_clutches(edit game: Game, sites: [Site]) {
+  for at in 0..game.season.clutches_in_hand() { game.lay(sites[at % sites.size], 1) }
 }

@@ -1,9 +1,8 @@
 // Measures each figure of the rules page in the game itself, and expects the page to give it.
 import random
-import ./brood { Brood }
 import ./game { eggs_from_frog }
 import ./guide
-import ./helpers { pass_weeks, season_with }
+import ./helpers { brood_weighing, pass_weeks, season_with }
 import ./hunting { hunt }
 import ./marsh { Pool, Site }
 import ./season { Season }
@@ -174,9 +173,7 @@ test "the rules give a season's jobs, the water that a dig adds, and the time th
 }
 
 test "the rules give the weight at which a tadpole can be called ashore" {
-  var brood = Brood(:lily, 600), luck = random.new(1)
-  brood.hatch(edit luck)
-  brood.settle(List.filled_by(600, weight_mg => Fate.lives(Tadpole { weight_mg, vigor: 100 })))
+  var brood = brood_weighing(:lily, List.filled_by(600, weight_mg => weight_mg))
   lightest_mg = brood.call().min() else panic("some are big enough")
   expect_rule("A call brings a pool's tadpoles of {lightest_mg} mg or more ashore")
 }

@@ -1,5 +1,4 @@
-import ./helpers { pass_weeks, season_with }
-import ./tadpole { Fate, Tadpole }
+import ./helpers { brood_weighing, pass_weeks, season_with }
 
 test "only the clutches in hand can be laid, and the last may be a small one" {
   var season = season_with([:rain], eggs: 90)
@@ -89,13 +88,6 @@ test "a shrinking pool hurries its tadpoles out undersized" {
   frogs = frogs_from(:claypan, 1, [:rain, :dry])
   expect frogs.size > 30 and frogs.all(weight => 200 <= weight < 500)
   expect frogs.any(weight => weight < 350)
-}
-
-fn brood_weighing(site: Site, weights_mg: List<Size>) -> Brood {
-  var brood = Brood(site, weights_mg.size), luck = random.new(1)
-  brood.hatch(edit luck)
-  brood.settle(weights_mg.map(weight_mg => Fate.lives(Tadpole { weight_mg, vigor: 100 })))
-  brood
 }
 
 // Returns which of six tadpoles leave the pool as it is when a game opens.

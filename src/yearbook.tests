@@ -1,4 +1,4 @@
-import ./helpers { pass_weeks, season_with }
+import ./helpers { deal_clutches, pass_weeks, season_with }
 
 test "each pool's row adds up its broods, and an unused pool has none" {
   var season = season_with([:dry])
@@ -24,7 +24,7 @@ test "each ending has its own verdict" {
 
 // Deals the clutches around five pools, and plays the season out.
 fn play_season(edit game: Game) {
-  for at in 0..game.season.clutches_in_hand() { game.lay(Site.all[1 + at % 5], 1) }
+  deal_clutches(edit game, [:rut, :claypan, :wallow, :sedge, :lily])
   while not game.season.is_over() { game.pass_week() }
 }
 
