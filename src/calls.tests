@@ -2,6 +2,7 @@
 import random
 import ./brood { Brood }
 import ./marsh { Site }
+import ./orders { Order }
 import ./reading { count_before, find_row }
 import ./report
 import ./session { Session }
@@ -127,19 +128,14 @@ fn tadpoles_shown(edit session: Session, site: Site) -> Int {
   count_in(below[..end], "tadpole")
 }
 
-type Step = lay(Site) | call(Site) | next
+// Weeks pass one at a time, so that the pools are checked in each of them.
+type Step = Order where it is :lay(_, _) | :call(_) | :next(1)
 type Steps = List<Step> where it.size <= 20
 
 test "a call's answer counts each of the pool's tadpoles once" (seed: Int, steps: Steps) {
   var session = Session(seed, 1)
-  for step in steps + List.filled(4, Step.next) {
-    line = match step {
-      :lay(site) => "lay {site.name}"
-      :call(site) => "call {site.name}"
-      :next => "next"
-    }
-
-    _ = session.answer(line)
+  for step in steps + List.filled(4, Order.next(1)) {
+    _ = session.answer(step.line())
     if session.is_over() { break }
     for site in Site.all { expect_whole_pool_counted(session, site) }
   }

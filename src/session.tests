@@ -1,4 +1,4 @@
-import ./marsh { Channel }
+import ./orders { Order }
 
 // Returns what's printed in answer to the last of the lines.
 fn last_answer(edit session: Session, lines: [Str]) -> Text {
@@ -30,36 +30,13 @@ test "a season's end waits for the player before the next year opens" {
   expect session.game.season.weeks_done == 0
 }
 
-type Few = Int where 1 <= it <= 9
-
-type Order =
-  | lay(Site, Few)
-  | dig(Site)
-  | dam(Channel)
-  | call(Site)
-  | next(Few)
-  | look
-  | ledger
-  | history
-
 type Orders = List<Order> where it.size <= 30
 
 test "any orders get an answer that fits an 80-column screen" (seed: Int, orders: Orders) {
   var session = Session(seed, 3)
   for order in orders {
     if session.is_over() { break }
-    line = match order {
-      :lay(site, clutches) => "lay {site.name} {clutches}"
-      :dig(site) => "dig {site.name}"
-      :dam(channel) => "dam {channel.name.replace("_", " ")}"
-      :call(site) => "call {site.name}"
-      :next(weeks) => "next {weeks}"
-      :look => "look"
-      :ledger => "ledger"
-      :history => "history"
-    }
-
-    answer = last_answer(edit session, [line])
+    answer = last_answer(edit session, [order.line()])
     expect not answer.is_blank() and answer.lines().all(row => row.size < 80)
   }
 }
