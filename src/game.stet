@@ -97,11 +97,11 @@ pub fn Game.results(self) -> List<YearResult> {
 }
 
 pub fn Game.lay(edit self, site: Site, clutches: Int) {
-  // The game refuses no order that the season would take.
-  claim fails == ((clutches - 1) * 40 >= (old @season).eggs_in_hand)
-  claim if succeeds {
-    @season.clutches_in_hand() == (old @season).clutches_in_hand() - clutches
-      and @season.broods.last()?.site == site
+  claim fails == not (old @season).can_lay(clutches)
+  claim if fails {
+    identical(self, old self)
+  } else {
+    @season.has_laid(old @season, site, clutches)
   }
 
   @season.lay(site, clutches)

@@ -49,26 +49,22 @@ pub fn Session.answer(edit self, line: Str) -> List<Text> uses nothing {
 spec fn Session.is_idle(self, order: Command) -> Bool {
   match order {
     :look | :ledger | :history | :map | :rules | :help => true
-    :lay(_, clutches) => (clutches - 1) * 40 >= @game.season.eggs_in_hand
+    :lay(_, clutches) => not @game.season.can_lay(clutches)
     :work(job) => not @game.season.can_do(job)
     :call(site) => not @game.season.can_call(site)
     :next(_) | :quit => false
   }
 }
 
-// Says whether an order to lay has made one more brood, of its clutches and in its pool, and let no
-// time pass, or a job has been done or a pool called as it was named.
+// Says whether the clutches were laid, the job done or the pool called, just as the order named.
 spec fn Session.has_obeyed(self, was: Session, order: Command) -> Bool {
   (before, now) = (was.game.season, @game.season)
-  if order is :work(job) { return now.has_done(before, job) }
-  if order is :call(pool) { return now.has_called(before, pool) }
-  :lay(site, clutches) = order else return true
-  brood = now.broods.last() else return false
-  brood.site == site
-    and brood.eggs == min(clutches * 40, before.eggs_in_hand)
-    and now.eggs_in_hand == before.eggs_in_hand - brood.eggs
-    and now.broods[..now.broods.size - 1] == before.broods
-    and now.weeks_done == before.weeks_done
+  match order {
+    :lay(site, clutches) => now.has_laid(before, site, clutches)
+    :work(job) => now.has_done(before, job)
+    :call(site) => now.has_called(before, site)
+    :next(_) | :look | :ledger | :history | :map | :rules | :help | :quit => true
+  }
 }
 
 fn Session.with_prompt(self, take lines: List<Text>) -> List<Text> {
