@@ -1,10 +1,10 @@
 // Plays games with calls at random, and checks what they print against a plain record of the frogs.
 import random
+import ./answers
 import ./brood { Brood }
 import ./marsh { Site }
 import ./orders { Order }
 import ./reading { count_before, find_row }
-import ./report
 import ./session { Session }
 
 // What the player has been told of this season's frogs.
@@ -50,7 +50,7 @@ fn call(edit session: Session, edit record: Record, site: Site) -> Bool {
     .flat_map(brood => brood.tadpoles.map(tadpole => tadpole.weight_mg))
   called_mg = tadpoles_mg.filter(weight_mg => weight_mg >= 200)
   expect session.answer("call {site.name}")
-    == answer_for(site, tadpoles_mg) + ["", report.prompt(before)]
+    == answer_for(site, tadpoles_mg) + ["", answers.prompt(before)]
 
   after = copy session.game.season
   expect (after.marsh, after.algae, after.jobs_left)

@@ -1,8 +1,8 @@
 // Plays games with jobs at random, and checks what they print against a plain record of the jobs.
 import random
+import ./answers
 import ./marsh { Channel, Site }
 import ./reading { count_before, find_row }
-import ./report
 import ./session { Session }
 
 // These are in the order that floods list them.
@@ -82,7 +82,7 @@ fn work_at_random(edit session: Session, edit record: Record, edit choices: rand
   }
 
   // The forecast is as it was, and so is the week's news.
-  expect answer == [expected, "", report.prompt(season)]
+  expect answer == [expected, "", answers.prompt(season)]
   expect news_in(session.answer("look")) == news
 }
 

@@ -1,9 +1,10 @@
 // The weekly report on the pools.
 import ./brood { Brood }
-import ./marsh { Channel, Marsh, Place, Pool, Site }
+import ./marsh { Channel, Marsh, Pool, Site }
+import ./phrases
 import ./prose
-import ./season { Season, last_laying_week }
-import ./tadpole { full_frog_mg, min_frog_mg }
+import ./season { Season }
+import ./tadpole { full_frog_mg }
 import ./tally { Cause }
 import ./weather { season_weeks }
 
@@ -37,53 +38,13 @@ pub fn week(before: Season, season: Season) -> List<Text> {
 fn jobs_and_dams(season: Season) -> List<Text> {
   var lines: List<Text> = ["Jobs left (dig or dam): {season.jobs_left}"]
   for channel in Channel.all {
-    if season.marsh.is_dammed(channel) { lines.push(dammed(season, channel)) }
+    if season.marsh.is_dammed(channel) { lines.push(phrases.dammed(season, channel)) }
   }
 
   lines
 }
 
-pub fn dammed(season: Season, channel: Channel) -> Text {
-  "Dammed: {channel_name(channel)}, through week {season.last_week_of_dam(channel)}."
-}
-
-pub fn dug(marsh: Marsh, site: Site) -> Text {
-  "Dug: {site.title} has {depth(marsh.pool(site))}, and lasts {lasting(marsh, site)}."
-}
-
-// `season` is as the call left it.
-pub fn called(season: Season, site: Site, frogs_mg: [Size]) -> List<Text> {
-  came_out = if frogs_mg.is_empty() {
-    "No frogs come out of {site.title}."
-  } else {
-    "Called out of {site.title}: {frogs(frogs_mg)}."
-  }
-
-  stayed_mg = season.tadpoles_mg_in(site)
-  if stayed_mg.is_empty() { return [came_out] }
-  [came_out, "Too small to leave: {tadpoles(stayed_mg)}. A frog needs {min_frog_mg} mg."]
-}
-
-// Returns the line that asks for the player's next order.
-pub fn prompt(season: Season) -> Text {
-  forecast = season.forecast() else return "Press Enter to wait for the next rains."
-  warning = match season.marsh.after(forecast).flood() {
-    :no_flood => ""
-    :low => " (flood)"
-    :high => " (high flood)"
-  }
-
-  outlook = "Week {season.weeks_done + 1} forecast: {forecast.words}{warning}."
-  if season.eggs_in_hand == 0 { return outlook }
-  clutches = season.clutches_in_hand().with_noun("clutch", "clutches")
-  deadline = if season.is_last_chance_to_lay() {
-    "now or never!"
-  } else {
-    "by week {last_laying_week}."
-  }
-
-  "{outlook} {clutches} to lay {deadline}"
-}
+pub const slipping_by = "No eggs or tadpoles are left, and the rest of the season slips by."
 
 // Returns just the news of a flood, if there was one, for a week that gets no report.
 pub fn flood_in_passing(before: Season, season: Season) -> List<Text> {
@@ -102,7 +63,7 @@ fn heading(season: Season) -> Text {
 
 fn flood_news(before: Marsh, marsh: Marsh) -> List<Text> {
   var news = List<Text>()
-  joins = Channel.all.filter(channel => marsh.is_open(channel)).map(channel_name)
+  joins = Channel.all.filter(channel => marsh.is_open(channel)).map(phrases.channel_name)
   if not joins.is_empty() {
     flood = if marsh.flood() == :high { "A high flood" } else { "A flood" }
     news.push("{flood} joins {prose.series(joins)}.")
@@ -114,19 +75,12 @@ fn flood_news(before: Marsh, marsh: Marsh) -> List<Text> {
   }
 
   for channel in Channel.all {
-    if marsh.dam_held(channel) { news.push("The dam from {channel_name(channel)} holds.") }
+    if marsh.dam_held(channel) {
+      news.push("The dam from {phrases.channel_name(channel)} holds.")
+    }
   }
 
   news
-}
-
-fn channel_name(channel: Channel) -> Text { "{channel.upper.title} to {place_name(channel.lower)}" }
-
-fn place_name(place: Place) -> Str {
-  match place {
-    :creek => "the creek"
-    :pool(site) => site.title
-  }
 }
 
 fn row(title: Str, water: Str, lasts: Str, algae: Str, predators: Str) -> Text {
@@ -140,17 +94,11 @@ fn pool_row(marsh: Marsh, site: Site, algae_mg: Size) -> Text {
   if pool.is_dry() { return "{site.title.pad_end(11)}{gauge(pool, site)}    dry" }
   row(
     site.title,
-    "{gauge(pool, site)} {depth(pool).pad_start(6)}",
-    lasting(marsh, site),
+    "{gauge(pool, site)} {phrases.depth(pool).pad_start(6)}",
+    phrases.lasting(marsh, site),
     prose.grams(algae_mg),
     predators(pool),
   )
-}
-
-fn depth(pool: Pool) -> Text { "{pool.shown_cm()} cm" }
-
-fn lasting(marsh: Marsh, site: Site) -> Text {
-  marsh.weeks_of_water(site).with_noun("week", "weeks")
 }
 
 fn gauge(pool: Pool, site: Site) -> Text {
@@ -172,7 +120,7 @@ fn brood_news(number: Int, was: Brood, brood: Brood) -> List<Text> {
   new_frogs = brood.frogs_mg[was.frogs_mg.size..]
   if not new_frogs.is_empty() {
     verb = if new_frogs.any(weight_mg => weight_mg < full_frog_mg) { "hurried" } else { "hopped" }
-    news.add(" {frogs(new_frogs)} {verb} out!")
+    news.add(" {phrases.frogs(new_frogs)} {verb} out!")
   }
 
   losses = Cause.all
@@ -186,16 +134,8 @@ fn brood_news(number: Int, was: Brood, brood: Brood) -> List<Text> {
   if together.size == 1 { together } else { prose.paragraph("{news}\n{lost}", label) }
 }
 
-fn frogs(weights_mg: [Size]) -> Text {
-  "{weights_mg.size.with_noun("frog", "frogs")} of {prose.weight_range(weights_mg)}"
-}
-
-fn tadpoles(weights_mg: [Size]) -> Text {
-  "{weights_mg.size.with_noun("tadpole", "tadpoles")} of {prose.weight_range(weights_mg)}"
-}
-
 fn living(brood: Brood) -> Text {
   if brood.eggs > 0 { return "{brood.eggs.with_noun("egg", "eggs")} in foam." }
   if brood.tadpoles.is_empty() { return "None left in the water." }
-  "{tadpoles(brood.tadpoles_mg())}."
+  "{phrases.tadpoles(brood.tadpoles_mg())}."
 }

@@ -40,15 +40,12 @@ test "the report follows a brood from its nest to its end, and then drops it" {
   expect lines[2] == "  #1: None left in the water. Lost: 40 stranded in a dried pool."
 }
 
-test "the prompt warns of the last chance to lay" {
+test "the report says when it's too late to lay" {
   var season = season_with([:rain])
-  expect prompt(season) == "Week 1 forecast: steady rain. 6 clutches to lay by week 8."
   pass_weeks(edit season, 7)
-  expect prompt(season) == "Week 8 forecast: steady rain. 6 clutches to lay now or never!"
   before = copy season
   season.pass_week()
   expect week(before, season).has("It's too late to lay your last 240 eggs.")
-  expect prompt(season) == "Week 9 forecast: steady rain."
 }
 
 test "each frog is reported once, in the week that it leaves" {
@@ -61,18 +58,6 @@ test "each frog is reported once, in the week that it leaves" {
   }
 
   expect 0 < reported == season.ledger().frogs
-}
-
-test "the prompt warns of the flood that the forecast would bring" {
-  var season = season_with([:storm], eggs: 0)
-  for expected in [
-    "1 forecast: a storm.",
-    "2 forecast: a storm (flood).",
-    "3 forecast: a storm (high flood).",
-  ] {
-    expect prompt(season) == "Week {expected}"
-    season.pass_week()
-  }
 }
 
 test "undersized frogs are said to hurry, and a long list of losses starts a new line" {

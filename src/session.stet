@@ -1,5 +1,6 @@
-// Answers each line that the player types. It uses no ports, so the same seed and the same orders
-// give the same game.
+// Carries out each line that the player types, and chooses what to answer. It uses no ports, so the
+// same seed and the same orders give the same game.
+import ./answers
 import ./command { Command }
 import ./game { Game, Years }
 import ./guide
@@ -68,7 +69,7 @@ spec fn Session.has_obeyed(self, was: Session, order: Command) -> Bool {
 }
 
 fn Session.with_prompt(self, take lines: List<Text>) -> List<Text> {
-  if not @is_over() { lines.append(["", report.prompt(@game.season)]) }
+  if not @is_over() { lines.append(["", answers.prompt(@game.season)]) }
   lines
 }
 
@@ -92,7 +93,7 @@ fn Session.obey(edit self, order: Command) -> List<Text> {
     :help => ["", guide.help]
     :quit => {
       @has_quit = true
-      ["You leave the marsh to the frogs."]
+      [answers.farewell]
     }
   }
 }
@@ -102,39 +103,18 @@ fn Session.week_report(self) -> List<Text> { report.week(@last_week, @game.seaso
 fn Session.year_opening(self) -> List<Text> { yearbook.year_opening(@game) + @week_report() }
 
 fn Session.lay(edit self, site: Site, clutches: Int) -> List<Text> {
-  @game.lay(site, clutches) catch TooFewClutches {} {
-    return ["You don't have that many clutches."]
-  }
-
-  season = @game.season
-  number = season.broods.size
-  eggs = season.broods[number - 1].eggs.with_noun("egg", "eggs")
-  var lines: List<Text> = ["Brood #{number}: {eggs} in foam at {site.title}."]
-  if season.marsh.pool(site).is_dry() {
-    lines.push("That pool is dry. The foam will last only if it fills within two weeks.")
-  }
-
-  lines
+  @game.lay(site, clutches) catch TooFewClutches {} { return [answers.too_few_clutches] }
+  answers.laid(@game.season, site)
 }
 
 fn Session.work(edit self, job: Job) -> Text {
-  @game.work(job) catch refusal {
-    return match refusal {
-      :no_jobs_left => "The frogs have no jobs left this season."
-      :already_full(site) => "{site.title} is already full."
-      :already_dammed => "That channel is already dammed."
-    }
-  }
-
-  match job {
-    :dig(site) => report.dug(@game.season.marsh, site)
-    :dam(channel) => report.dammed(@game.season, channel)
-  }
+  @game.work(job) catch refusal { return answers.refused(refusal) }
+  answers.worked(@game.season, job)
 }
 
 fn Session.call(edit self, site: Site) -> List<Text> {
   frogs_mg = @game.call(site)
-  report.called(@game.season, site, frogs_mg)
+  answers.called(@game.season, site, frogs_mg)
 }
 
 // Stops early at the last chance to lay, and runs to the season's end once there's nothing to
@@ -148,9 +128,7 @@ fn Session.pass_weeks(edit self, weeks: Int) -> List<Text> {
   }
 
   if not @game.season.is_settled() { return lines }
-  if not @game.season.is_over() {
-    lines.append(["", "No eggs or tadpoles are left, and the rest of the season slips by."])
-  }
+  if not @game.season.is_over() { lines.append(["", report.slipping_by]) }
 
   while not @game.season.is_over() {
     @pass_week()
