@@ -10,11 +10,15 @@ import ./report
 import ./season { Job, Season, TooFewClutches }
 import ./yearbook
 
-pub type Session { pub readonly game: Game, last_week: Season, has_quit: Bool = false }
+pub type Session {
+  pub readonly game: Game,
+  season_a_week_ago: Season,  // or as it opened, for reports to find the week's news
+  has_quit: Bool = false,
+}
 
 pub fn Session.new(seed: Int, years: Years) -> Session uses nothing {
   game = Game(seed, years)
-  Session { last_week: game.season, game }
+  Session { season_a_week_ago: game.season, game }
 }
 
 pub fn Session.is_over(self) -> Bool { @has_quit or @game.is_over() }
@@ -98,9 +102,13 @@ fn Session.obey(edit self, order: Command) -> List<Text> {
   }
 }
 
-fn Session.week_report(self) -> List<Text> { report.week(@last_week, @game.season) }
+fn Session.week_report(self) -> List<Text> { report.week(@season_a_week_ago, @game.season) }
 
 fn Session.year_opening(self) -> List<Text> { yearbook.year_opening(@game) + @week_report() }
+
+fn Session.year_closing(self) -> List<Text> {
+  yearbook.year_closing(@game) + yearbook.ending(@game)
+}
 
 fn Session.lay(edit self, site: Site, clutches: Int) -> List<Text> {
   @game.lay(site, clutches) catch TooFewClutches {} { return [answers.too_few_clutches] }
@@ -117,9 +125,20 @@ fn Session.call(edit self, site: Site) -> List<Text> {
   answers.called(@game.season, site, frogs_mg)
 }
 
-// Stops early at the last chance to lay, and runs to the season's end once there's nothing to
-// watch.
+// Runs on to the season's end once there's nothing left to watch.
 fn Session.pass_weeks(edit self, weeks: Int) -> List<Text> {
+  var lines = @report_weeks(weeks)
+  if @game.season.is_settled() {
+    lines.append(@let_season_slip_by())
+    lines.append(@year_closing())
+  }
+
+  lines
+}
+
+// Passes the weeks with a full report of each. Stops early at the last chance to lay, or once every
+// egg has become a frog or been lost, as all have by the season's end.
+fn Session.report_weeks(edit self, weeks: Int) -> List<Text> {
   var lines = List<Text>()
   for _ in 0..weeks {
     @pass_week()
@@ -127,27 +146,29 @@ fn Session.pass_weeks(edit self, weeks: Int) -> List<Text> {
     if @game.season.is_settled() or @game.season.is_last_chance_to_lay() { break }
   }
 
-  if not @game.season.is_settled() { return lines }
-  if not @game.season.is_over() { lines.append(["", report.slipping_by]) }
+  lines
+}
 
+// Passes any weeks that the season has left, and reports only their floods.
+fn Session.let_season_slip_by(edit self) -> List<Text> {
+  if @game.season.is_over() { return [] }
+  var lines: List<Text> = ["", report.slipping_by]
   while not @game.season.is_over() {
     @pass_week()
-    lines.append(report.flood_in_passing(@last_week, @game.season))
+    lines.append(report.flood_in_passing(@season_a_week_ago, @game.season))
   }
 
-  lines.append(yearbook.year_closing(@game))
-  lines.append(yearbook.ending(@game))
   lines
 }
 
 fn Session.pass_week(edit self) {
-  @last_week = @game.season
+  @season_a_week_ago = @game.season
   @game.pass_week()
 }
 
 fn Session.start_next_year(edit self) -> List<Text> {
   // allow(slow-guard): The check adds up the frogs, and runs only once a year.
   @game.start_next_year()
-  @last_week = @game.season
+  @season_a_week_ago = @game.season
   @year_opening()
 }
