@@ -11,13 +11,17 @@ pub const first_eggs = 240
 // The player wins as soon as a year's frogs will lay this many clutches.
 pub const goal_clutches = 40
 
+// The smallest frog is good for one egg, and each this much more weight adds another.
+pub const mg_per_extra_egg = 150
+
 pub type Years = Int where it >= 1
 
 // Returns how many of next year's eggs a new frog of this weight will be good for.
 pub fn eggs_from_frog(weight_mg: Size) -> Size {
   claim (result > 0) == (weight_mg >= min_frog_mg)
 
-  max(weight_mg - 50, 0) / 150
+  if weight_mg < min_frog_mg { return 0 }
+  1 + (weight_mg - min_frog_mg) / mg_per_extra_egg
 }
 
 pub proof fn a_bigger_frog_never_leaves_fewer_eggs(small_mg: Size, big_mg: Size) {

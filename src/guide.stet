@@ -1,5 +1,5 @@
 // The pages that explain the game.
-import ./game { goal_clutches }
+import ./game { goal_clutches, mg_per_extra_egg }
 import ./hunting { too_big_for_larvae_mg }
 import ./marsh { Site, dug_mm, weeks_before_larvae }
 import ./prose
@@ -83,7 +83,7 @@ pub fn rules() -> Text {
                bring more. They can't catch a tadpole of {too_big_for_larvae_mg} mg.
     Fish       Fish eat tadpoles of any size, and cross one flooded channel a week.
                Drying kills a pool's fish and larvae.
-    Next year  A frog of {min_frog_mg} mg is good for one egg, and each 150 mg more adds
+    Next year  A frog of {min_frog_mg} mg is good for one egg, and each {mg_per_extra_egg} mg more adds
                another. Frogs breed only once.
     Jobs       The frogs have two jobs a season. Each dig or dam uses one, at
                once, and takes no time. Unused jobs don't carry over.

@@ -15,6 +15,10 @@ pub table Site | title: Str | brim_mm: Int | runoff: Int | loss_mm: Int | algae_
   oxbow     | "Oxbow"     | 1100 | 4 | 50 | 14000 | 80  | 10
 }
 
+// Every brim is a whole number of centimetres. So a pool shows the depth of its brim just when it's
+// less than 1 cm under it, and `Marsh.is_full` agrees with `Season.can_do`.
+claim every site: Site { site.brim_mm % 10 == 0 }
+
 pub const pool_count = 7
 
 // The creek never dries, and always has fish.
@@ -54,7 +58,12 @@ const dam_weeks = 2
 // Dragonfly larvae start to hatch in a pool once it has held water for this long.
 pub const weeks_before_larvae = 4
 const larvae_per_fish_room = 3
+
+// A flooded channel brings this many fish from a place that has any.
 const fish_per_crossing = 2
+
+// From a pool, it also brings one larva for every this many that are there, rounded up.
+const larvae_per_migrant = 4
 
 pub data Pool { depth_mm: Size = 0, wet_weeks: Size = 0, larvae: Size = 0, fish: Size = 0 }
 
@@ -226,10 +235,9 @@ fn Marsh.open_season(edit self) {
   }
 }
 
-// Says whether the pool shows the depth that it would at its brim, though it may be just under.
-pub fn Marsh.is_full(self, site: Site) -> Bool {
-  @pool(site).shown_cm() >= Pool { depth_mm: site.brim_mm }.shown_cm()
-}
+// Says whether the pool shows the depth of its brim. It may be just under, since depths are shown
+// rounded up.
+pub fn Marsh.is_full(self, site: Site) -> Bool { @pool(site).shown_cm() >= site.brim_mm / 10 }
 
 pub fn Marsh.dig(edit self, site: Site) {
   claim was_dug(old self, self, site) and has_same_flood(old self, self)
@@ -370,8 +378,8 @@ fn Marsh.after_flood(self, site: Site) -> Pool {
 
     if has_fish { pool.fish = min(pool.fish + fish_per_crossing, site.room) }
     if place is :pool(other) {
-      pool.larvae =
-        min(pool.larvae + @pool(other).larvae.ceil_div(4), site.room * larvae_per_fish_room)
+      migrants = @pool(other).larvae.ceil_div(larvae_per_migrant)
+      pool.larvae = min(pool.larvae + migrants, site.room * larvae_per_fish_room)
     }
   }
 

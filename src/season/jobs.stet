@@ -27,6 +27,7 @@ pub fn Season.work(edit self, job: Job) {
   }
 }
 
+// A pool can be dug if it's at least 1 cm under its brim, and so shows less than the brim's depth.
 pub spec fn Season.can_do(self, job: Job) -> Bool {
   @jobs_left > 0 and @weeks_done < 16 and match job {
     :dig(site) => @marsh.pool(site).depth_mm + 10 <= site.brim_mm
