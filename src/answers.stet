@@ -54,7 +54,7 @@ pub fn called(season: Season, site: Site, frogs_mg: [Size]) -> List<Text> {
 // Returns the line that asks for the player's next order.
 pub fn prompt(season: Season) -> Text {
   forecast = season.forecast() else return "Press Enter to wait for the next rains."
-  warning = match season.marsh.after(forecast).flood() {
+  warning = match season.marsh.after_week(forecast).flood() {
     :no_flood => ""
     :low => " (flood)"
     :high => " (high flood)"

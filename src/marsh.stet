@@ -170,7 +170,7 @@ pub fn Marsh.flood(self) -> Flood {
 }
 
 // Returns the marsh as a week of this sky would leave it.
-pub fn Marsh.after(self, sky: Sky) -> Marsh {
+pub fn Marsh.after_week(self, sky: Sky) -> Marsh {
   var later = copy self
   later.pass_week(sky)
   later
@@ -260,7 +260,7 @@ pub fn Marsh.pass_dry_season(edit self) {
   @soak_mm = 0
   @dams = [Dam {}; channel_count]
   for site in Site.all {
-    for _ in 0..dry_season_weeks { @pools[Int(site)] = after_week(@pool(site), site, :dry) }
+    for _ in 0..dry_season_weeks { @pools[Int(site)] = pool_after_rain(@pool(site), site, :dry) }
   }
 
   @open_season()
@@ -303,8 +303,8 @@ fn Marsh.after_rain(self, sky: Sky) -> Marsh {
   }
 
   var pools = @pools, dams = @dams
-  for site in Site.all { pools[Int(site)] = after_week(@pool(site), site, sky) }
-  for edit dam in dams { dam = dam.after_week() }
+  for site in Site.all { pools[Int(site)] = pool_after_rain(@pool(site), site, sky) }
+  for edit dam in dams { dam = dam.one_week_older() }
   Marsh { pools, dams, soak_mm: @soak_mm / 2 + sky.rain_mm }
 }
 
@@ -332,11 +332,13 @@ spec fn Marsh.larvae_from(self, place: Place?) -> Int {
   if place is some(:pool(site)) { @pool(site).larvae.ceil_div(4) } else { 0 }
 }
 
-fn Dam.after_week(self) -> Dam {
+fn Dam.one_week_older(self) -> Dam {
   if @weeks_left == 0 { Dam {} } else { Dam { weeks_left: @weeks_left - 1, stood: true } }
 }
 
-fn after_week(pool: Pool, site: Site, sky: Sky) -> Pool {
+// Returns the pool after a week of this sky, with any larvae that hatch in it, but before any
+// flood.
+fn pool_after_rain(pool: Pool, site: Site, sky: Sky) -> Pool {
   depth_mm = min(pool.depth_mm + sky.rain_mm * site.runoff - site.loss_mm, site.brim_mm)
   if depth_mm <= 0 { return Pool {} }
 

@@ -78,7 +78,7 @@ test "a dry pool that's dug starts afresh, and gathers larvae after four wet wee
   marsh.dig(:lily)
   expect marsh.pool(:lily) == Pool { depth_mm: 100 }
   for _ in 0..4 { marsh.pass_week(:showers) }
-  expect marsh.pool(:lily).larvae == 0 and marsh.after(:showers).pool(:lily).larvae == 1
+  expect marsh.pool(:lily).larvae == 0 and marsh.after_week(:showers).pool(:lily).larvae == 1
 }
 
 expect Channel.all.size == channel_count
@@ -95,7 +95,7 @@ test "a dam stands through two weeks of any flood, and only on its own channel" 
     expect Channel.all.filter(other => marsh.dam_held(other)) == [channel]
   }
 
-  expect not marsh.is_dammed(channel) and marsh.after(:storm).is_open(channel)
+  expect not marsh.is_dammed(channel) and marsh.after_week(:storm).is_open(channel)
 
   // Building it again doesn't change the past week either.
   marsh.dam(channel)
@@ -105,12 +105,12 @@ test "a dam stands through two weeks of any flood, and only on its own channel" 
 test "a dam keeps predators out, but not those that are in or that come another way" {
   var marsh = after([:storm])
   marsh.dam(:lily_oxbow)
-  expect marsh.after(:storm).pool(:lily) == Pool { depth_mm: 710, wet_weeks: 2 }
+  expect marsh.after_week(:storm).pool(:lily) == Pool { depth_mm: 710, wet_weeks: 2 }
 
   marsh = after([:storm, :storm])
   marsh.dam(:lily_oxbow)
   marsh.dam(:oxbow_creek)
-  later = marsh.after(:storm)
+  later = marsh.after_week(:storm)
   expect with_fish(later) == [:wallow, :sedge, :lily, :oxbow]
   expect [Site.lily, :oxbow].all(site => later.pool(site).fish == marsh.pool(site).fish)
 }

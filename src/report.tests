@@ -128,10 +128,10 @@ test "each pool's row gives its water, its algae and its predators" {
 }
 
 test "a flood whose channels are all dammed lists no joins" {
-  before = Marsh().after(:storm)
+  before = Marsh().after_week(:storm)
   var marsh = copy before
   for channel in Channel.all { marsh.dam(channel) }
-  expect flood_news(before, marsh.after(:storm)) == [
+  expect flood_news(before, marsh.after_week(:storm)) == [
     "The dam from Oxbow to the creek holds.",
     "The dam from Lily to Oxbow holds.",
     "The dam from Wallow to Lily holds.",

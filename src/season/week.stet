@@ -13,7 +13,7 @@ pub fn Season.pass_week(edit self) {
   claim if not @is_over() { @jobs_left == old @jobs_left }
 
   // The water, the floods and the predators follow the week's sky, whatever has been laid.
-  claim @marsh == (old @marsh).after(@weather.weeks[old @weeks_done].sky)
+  claim @marsh == (old @marsh).after_week(@weather.weeks[old @weeks_done].sky)
 
   // A brood stays in its pool, and each of its losses is named for something that happened there.
   claim every at, was in old @broods {
