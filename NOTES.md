@@ -22,8 +22,6 @@ README.md gives the orders. The game's `rules` and `map` pages, in src/guide.ste
 the marsh and their figures. These are the rest.
 
 ### Years and weather
-- A game is won as soon as a year's frogs will lay 40 clutches. Otherwise it ends when its years run
-  out, or when a season leaves no frogs.
 - The first year has ordinary rains. Each three after it have one poor, one ordinary and one very
   heavy season, in some order. The rains tail off after week 10.
 - A forecast is right seven times in ten, and otherwise one step too wet or too dry.

@@ -1,11 +1,16 @@
 # Before the Puddles Dry
 
-A terminal game. Your frogs have six clutches of eggs and a marsh of seven pools. The shallow pools
-are warm and safe until they dry, and the deep ones last but fill with dragonfly larvae and fish.
-Choose where and when to lay, follow each brood week by week, and bring the frogs up to 40 clutches
-within seven years. Bigger frogs leave more eggs.
+This is a terminal game about where frogs should lay their eggs. Your frogs start with six clutches
+and a marsh of seven pools. The shallow pools are warm and safe until they dry, and the deep ones
+last but fill with dragonfly larvae and fish. You choose where and when to lay, and follow each
+brood week by week. The frogs that survive lay next year's eggs, and bigger frogs lay more.
+
+You win as soon as a year's frogs will lay 40 clutches. The game also ends after seven years, or
+when a season leaves no frogs.
 
 ## Playing
+
+The game is written in Stet. To build it and play, run these commands in this folder:
 
     stet build
     tmp/main
@@ -36,11 +41,11 @@ they had as tadpoles, and count like any others. No frog can weigh less than 200
 tadpoles stay in the water, as eggs stay in their foam. If any tadpoles stay, the answer says how
 many, and what they weigh.
 
-For example,
+For example, this game lays six clutches in three pools and lets five weeks pass:
 
     printf 'lay hoofprint\nlay claypan 3\nlay lily 2\nnext 5\n' | tmp/main --seed 11
 
-ends with this report:
+It ends with this report:
 
     -- Week 5 of 16: no rain --
 
@@ -60,81 +65,50 @@ ends with this report:
     Week 6 forecast: steady rain.
 
 ## What's proved
-These rules are proved of the figures that the game keeps. Reading your orders, and printing its
-reports, ledgers and answers, are only tested.
 
-- **Eggs.** Every egg that a season gives is in hand, in a nest, a tadpole, a frog, or lost to a
-  named cause, and the ledger counts each under that heading. When the season ends, each is a frog
-  or lost.
-- **Causes.** In any week, a brood loses tadpoles to fish or larvae only if its own pool has them,
-  once that week's flood has passed. A dry pool strands all of its tadpoles, and no other pool
-  strands any or dries a nest. A flood takes half of each nest in the pools that it joins, rounded
-  down, and no others. Only the last week loses any to the dry season. That tadpoles starve only
-  when algae is short, and how long foam lasts, are only tested.
-- **Frogs.** No frog weighs less than 200 mg, and no tadpole's weight is rounded up as it becomes
-  one. No tadpole of 200 mg or more is stranded, or lost to the dry season.
-- **Algae.** A pool's tadpoles never eat more than it has, and grazing adds no more to their total
-  weight than they ate. That it's all taken from the pool is only tested.
-- **Fish.** In every step of a game, fish appear in a pool only if a flooded channel joins it to
-  the creek, or to a pool that already had fish. None spread between seasons, and a dry pool has no
-  fish or larvae. The proof takes the list of channels as given.
-- **Laying.** An order to lay is refused exactly when it asks for more clutches than are in hand,
-  and then it changes nothing. Otherwise it uses just that many, and all of their eggs go into one
-  new brood in the pool that was chosen.
-- **Jobs.** Each new year has two, and nothing else brings any. A job is refused exactly when none
-  is left, the season is over, the pool is less than 1 cm under its brim, or the channel's dam will
-  stand in the coming week. Otherwise it uses one, and adds 10 cm to the chosen pool, up to its
-  brim, or dams the chosen channel for two weeks. It leaves alone the rest of the marsh, the week,
-  the weather, the luck, the algae, the broods and the past week's flood. A dig that uses a job
-  always raises the pool's depth in whole centimetres, which is the figure that reports use.
-- **Dams.** No flood joins a dammed channel. In a week's flood, a pool gains no more fish or larvae
-  than its other open channels can bring, and a nest loses eggs only if one of those is open. A dam
-  has a week less to stand after each week, and none lasts into the next season.
-- **Calls.** A call turns just the chosen pool's tadpoles of 200 mg or more into frogs, in every
-  brood, and smaller ones stay as they were. None is lost or changes weight. A call leaves alone the
-  nests, the other pools' broods, the water, the algae, the predators, the jobs, the dams, the week,
-  the weather and the luck. The new frogs and the tadpoles that are then found in the pool add up to
-  all that it had, and those tadpoles are under 200 mg. That the answer prints both is only tested.
-- **Next year.** A new season has just the eggs of the last one's frogs: one for each frog, and one
-  more for each 150 mg that it weighed over 200. So a bigger frog is never good for fewer.
-- **Cannibals.** A tadpole swallows only one of at most a third of its weight at that moment. Eaters
-  fatten as they hunt, but even before the hunt, the pool had one of at least twice the victim's
-  weight.
-- **Cannibals, over a whole week.** A brood loses any to them only if its pool ends the week with a
-  tadpole or a new frog at least three times as heavy as the brood's smallest was when the week
-  began. That isn't proved if the eater may have died too: when fish or larvae took any tadpole from
-  the pool that week, or the dry season did. Nor is it proved how many are eaten.
-- **Weather.** Each year's outlook, skies and forecasts depend only on the seed and the year. The
-  water, floods and predators follow from the skies and the jobs, in each week and across the dry
-  season, whatever has been laid. The code that answers orders can't read a clock or any chance but
-  the seed's.
-- **Orders that change nothing.** `look`, `ledger`, `history`, `map`, `rules`, `help`, a line that
-  isn't understood, a refused `lay`, `dig` or `dam`, and a `call` to a pool with no tadpole of 200
-  mg or more each leave the whole game exactly as it was.
+These rules are proved of the figures that the game keeps, and not of the words that it prints.
+
+- **Eggs.** Every egg is in hand, in a nest, a tadpole, a frog, or lost to a named cause, and the
+  ledger counts it under that heading. When a season ends, each is a frog or lost.
+- **Frogs.** No frog weighs less than 200 mg, and no tadpole of that weight is stranded or lost to
+  the dry season. Each frog leaves one egg for next year, and one more for each 150 mg over 200.
+- **Eating.** Tadpoles never eat more algae than their pool has. Fish and larvae take them only in a
+  pool that has those predators. A cannibal swallows only one of at most a third of its weight.
+- **Floods.** Fish reach a new pool only by a flooded channel, from the creek or a pool with fish. A
+  flood takes half of each nest in the pools that it joins, and never joins a dammed channel.
+- **Laying.** A lay is refused just when it asks for more clutches than are in hand. Otherwise those
+  clutches make one new brood in the chosen pool.
+- **Jobs.** Each year has two. A job is refused just when none is left, the season is over, the pool
+  is full or the channel is already dammed. Otherwise it does what the table above says.
+- **Calls.** A call turns just the chosen pool's tadpoles of 200 mg or more into frogs. It loses
+  none, changes nobody's weight, and leaves the rest of the season as it was.
+- **Harmless orders.** A mistake, a refused order, and an order that only shows something each leave
+  the whole game as it was.
+- **Weather.** It depends only on the seed and the year. The water and the predators follow from the
+  skies and your jobs, whatever you lay.
+
+Indexes and arithmetic that aren't proved safe are checked as the game runs, and the proofs don't
+rule out such a check failing.
 
 ## What's only tested
-- What the weather is like, that two seeds keep the weather that they have now, and that a seed
-  repeats a game of several years.
-- That the tadpoles' luck and the weather draw different numbers. It's proved only that
-  src/streams.stet gives each use a different stream.
-- How pools fill and dry, how algae grows, when floods come, and how larvae collect.
-- Nests, growth, starvation, hurrying, how many tadpoles the predators take, and that larvae can't
-  catch big ones.
-- How many weeks `next` lets pass, and when a game is won or lost.
-- Reading orders, and all that's printed. test/run.sh plays whole games through the built program,
-  and checks the printed ledgers and frog weights. src/floods.tests checks, in 40 games, that each
-  arrival of fish is printed, with a flood that joins that pool to the creek or to one with fish.
-  src/report.tests reads each brood's and each pool's figures back from 20 seasons of reports.
-  src/jobs.tests checks the answers to random jobs, and the reports of jobs and dams, in 40 games.
-  In 20 more, it checks that a dig uses a job just when the pool's row then shows it deeper.
-  src/calls.tests checks the answers to random calls, and that each frog is counted once, in 30. In
-  generated games, it checks that a call's answer counts each tadpole that `look` showed there once.
-  src/transcripts/ has eleven games with jobs and ten with calls, which have to be printed exactly.
-- The `map` and `rules` pages. The drawing is compared with the real channels, and each figure in
-  the rules is measured in the game. The rules have to warn of every cause of loss. The pools'
-  descriptions are checked only where they name a flood or say that fish can't come.
-- The balance, in games without jobs or calls. In src/balance.tests, laying in one pool never wins,
-  dealing the clutches around blindly sometimes does, and choosing with care usually does.
 
-Indexes and arithmetic that aren't proved safe are checked at run time. The proofs don't rule out
-such a check failing.
+- Reading your orders is only tested, and so is all that the game prints. That includes whether the
+  `map` and `rules` pages match the real channels and figures.
+- The marsh's ways are tested: what the weather is like, how pools fill and dry, when floods come,
+  how algae grows and is used up, and how larvae collect.
+- So are the broods' ways: how long foam lasts, how tadpoles grow, starve and hurry out, how many of
+  them are eaten, and that big ones are safe from larvae.
+- Whole games are tested for how many weeks `next` lets pass, when a game is won or lost, that a
+  seed repeats it, and that its luck doesn't follow its weather.
+- The balance is tested in games without jobs or calls. Laying in one pool never wins, dealing the
+  clutches around blindly sometimes does, and choosing with care usually does.
+
+## Changing it
+
+`stet prove` proves the claims, and `stet test --scripts` runs the tests. SPEC.md is the brief, and
+NOTES.md has the rules that it and this page leave out.
+
+src/main.stet reads each line, and src/session.stet carries it out on the game in src/game.stet.
+Most of the rules are in src/season/, src/marsh.stet and src/brood.stet. The answers to orders are
+worded in src/answers.stet, and the weekly report in src/report.stet. Each file in src/transcripts/
+is an example game that the tests replay and compare exactly, so a new example is just a new file.
