@@ -75,7 +75,7 @@ These rules are proved of the figures that the game keeps, and not of the words 
 - **Eating.** Tadpoles never eat more algae than their pool has. Fish and larvae take them only in a
   pool that has those predators. A cannibal swallows only one of at most a third of its weight.
 - **Floods.** Fish reach a new pool only by a flooded channel, from the creek or a pool with fish. A
-  flood takes half of each nest in the pools that it joins, and never joins a dammed channel.
+  flood takes half of each nest in the pools it joins, rounded down, and joins no dammed channel.
 - **Laying.** A lay is refused just when it asks for more clutches than are in hand. Otherwise those
   clutches make one new brood in the chosen pool.
 - **Jobs.** Each year has two. A job is refused just when none is left, the season is over, the pool
